@@ -1,0 +1,45 @@
+// Simulated time, in whole nanoseconds, and how a user writes it.
+
+pub const microsecond = 1000
+pub const millisecond = 1000 * microsecond
+pub const second = 1000 * millisecond
+const day = 86_400 * second
+
+// About a century. It's short enough that the sum of any two times fits in 64 bits.
+pub const longest = 36_500 * day
+
+pub type Nanos = Int where 0 <= it <= longest
+pub type Length = Int where 1 <= it <= longest
+
+table Unit | nanos: Length {
+  ns       | 1
+  us       | microsecond
+  ms       | millisecond
+  s        | second
+  m        | 60 * second
+  h        | 3600 * second
+  d        | day
+}
+
+// Reads a time such as "250us" or "1.5s". Returns none if it's malformed, is too long, or isn't a
+// whole number of nanoseconds.
+pub fn parse(text: Str) -> Nanos? {
+  for unit in Unit.all {
+    number = text.strip_suffix(unit.name) else continue
+    if parse_scaled(number, unit.nanos) is some(nanos) { return Nanos.of(nanos) }
+  }
+
+  none
+}
+
+// Returns a decimal number times `scale`, or none unless that's a whole number that fits in an Int.
+pub fn parse_scaled(number: Str, scale: Length) -> Int? {
+  (whole, fraction) = number.cut('.')
+  scaled_whole = try (try whole.parse_digits(10)).checked_mul(scale)
+  digits = fraction else return scaled_whole
+
+  denominator = try Int(10).checked_pow(digits.size)
+  numerator = i128(try digits.parse_digits(10)) * scale
+  if numerator % denominator != 0 { return none }
+  Int.of(scaled_whole + numerator / denominator)
+}

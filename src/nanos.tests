@@ -1,0 +1,30 @@
+test "every unit" {
+  expect parse("0s") == 0 and parse("7ns") == 7 and parse("7us") == 7000
+  expect parse("7ms") == 7_000_000 and parse("7s") == 7_000_000_000
+  expect parse("2m") == parse("120s") and parse("2h") == parse("120m")
+  expect parse("2d") == parse("48h")
+}
+
+test "a fraction is exact" {
+  expect parse("1.5us") == 1500 and parse("0.000000001s") == 1 and parse("0.25m") == parse("15s")
+  expect parse("36499.999999999d") == longest - 86_400
+}
+
+test "a century is the longest time" {
+  expect parse("36500d") == longest
+  expect parse("3153600000000000001ns") is none
+}
+
+test "what isn't a time is refused" {
+  text =
+    each("", "5", "ms", "-1ms", "+1ms", "1.ms", ".5ms", "1.2.3s", "1e3s", "1 s", "1sm", "1.5ns")
+  expect parse(text) is none
+}
+
+test "a number that overflows is refused" {
+  expect parse(each("9223372036854775808ns", "9223372036854775807d", "9223372036.9s")) is none
+}
+
+test "any time can be written in seconds" (time: Nanos) {
+  expect parse("{time / second}.{(time % second).zero_pad(9)}s") == time
+}
