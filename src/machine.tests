@@ -1,0 +1,56 @@
+import ./scenario as scenario_file
+
+// Draws a run with a letter for each nanosecond: the owner's initial, in capitals if it's a task in
+// the kernel, or a dot for idle.
+fn draw(lines: [Str]) -> Text {
+  scenario = scenario_file.parse(lines.join("\n"))
+  var picture = ""
+  run(scenario, span => {
+    letter: Text = match span.owner {
+      :idle => "."
+      :user(task) => scenario.tasks[task].name
+      :system(task) => scenario.tasks[task].name.upper_ascii()
+    }
+
+    picture.add(letter.repeat(span.end - picture.size))
+  })
+
+  picture
+}
+
+test "a task repeats its steps" {
+  expect draw(["duration 12ns", "task a user 2ns kernel 1ns sleep 2ns"]) == "aaA..aaA..aa"
+}
+
+test "passes begin on the period, from `from` and before `until`" {
+  expect draw(["duration 14ns", "task a every 4ns from 1ns until 9ns user 2ns"]) == ".aa..aa......."
+  expect draw(["duration 8ns", "task a until 4ns user 3ns"]) == "aaaaaa.."
+}
+
+test "a task that overruns its period misses a wakeup" {
+  expect draw(["duration 12ns", "task a every 3ns user 4ns"]) == "aaaa..aaaa.."
+}
+
+test "a higher priority preempts at once" {
+  expect draw([
+    "duration 10ns",
+    "task a user 3ns kernel 1ns",
+    "task b every 5ns from 1ns user 2ns priority 1",
+  ]) == "abbaaAbbaa"
+}
+
+test "equals take turns at each tick" {
+  expect draw(["duration 12ns", "tick 3ns", "task a user 1s", "task b user 1s", "task c user 1s"])
+    == "aaabbbcccaaa"
+}
+
+test "a task that wakes on the tick is gone by the next one" {
+  expect draw(["duration 12ns", "tick 4ns", "task d every 4ns user 3ns", "task h user 1s"])
+    == "dddhdddhdddh"
+}
+
+test "a century of idle ticks is one span" {
+  var spans = List<Span>()
+  run(Scenario { duration: nanos.longest, tick: 1 }, span => spans.push(span))
+  expect spans == [Span { owner: :idle, end: nanos.longest, runnable: 0 }]
+}
