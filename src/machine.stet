@@ -1,20 +1,23 @@
 // One simulated processor. Time jumps from each event to the next, so a tick costs nothing unless
 // it ends a task's turn, and an idle stretch of any length is a single span.
+import ./interrupts { Controller }
 import ./nanos { Nanos }
 import ./scenario { Scenario }
 import ./scheduler { Scheduler }
 
-// Who has the processor. The number is a position in the scenario's tasks.
-pub type Owner = idle | user(Size) | system(Size)
+// Who has the processor. The number is a position in the scenario's tasks or interrupts.
+pub type Owner = idle | user(Size) | system(Size) | handler(Size)
 
 // A stretch of time in which nothing changes. It starts where the one before it ended.
 pub data Span { owner: Owner, end: Nanos, runnable: Size }
 
 // Calls `on_span` with each span of the run, in order.
 pub fn run<E>(scenario: Scenario, on_span: fn(Span) fails E) {
-  var scheduler = Scheduler.new(scenario.tasks)
+  var scheduler = Scheduler.new(scenario.tasks), controller = Controller.new(scenario.interrupts)
   var now: Nanos = 0, next_tick: Int = scenario.tick
   while now < scenario.duration {
+    controller.raise_due(now)
+
     // Wakeups come first, so a task that wakes on a tick gets ahead of the one whose turn it ends.
     scheduler.wake(now)
     if next_tick < now { next_tick = now.round_up(scenario.tick) }
@@ -24,10 +27,17 @@ pub fn run<E>(scenario: Scenario, on_span: fn(Span) fails E) {
     }
 
     runnable = scheduler.runnable()
-    work = scheduler.dispatch()
-    var end = scheduler.next_wakeup(scenario.duration), owner = Owner.idle
+    handler = controller.dispatch()
+    work = if handler is none { scheduler.dispatch() } else { none }
+    var end = controller.next_raise(scheduler.next_wakeup(scenario.duration))
     if scheduler.needs_tick() { end = min(end, next_tick) }
-    if work is some(doing) {
+
+    var owner = Owner.idle
+    if handler is some(innermost) {
+      owner = :handler(innermost.interrupt)
+      end = min(end, now + innermost.left)
+      controller.run(end - now)
+    } else if work is some(doing) {
       owner = if doing.in_kernel { :system(doing.task) } else { :user(doing.task) }
       end = min(end, now + doing.left)
       scheduler.run(doing.task, end - now, end)

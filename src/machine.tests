@@ -10,6 +10,7 @@ fn draw(lines: [Str]) -> Text {
       :idle => "."
       :user(task) => scenario.tasks[task].name
       :system(task) => scenario.tasks[task].name.upper_ascii()
+      :handler(interrupt) => scenario.interrupts[interrupt].name
     }
 
     picture.add(letter.repeat(span.end - picture.size))
@@ -53,4 +54,38 @@ test "a century of idle ticks is one span" {
   var spans = List<Span>()
   run(Scenario { duration: nanos.longest, tick: 1 }, span => spans.push(span))
   expect spans == [Span { owner: :idle, end: nanos.longest, runnable: 0 }]
+}
+
+test "an interrupt delays a task of any priority" {
+  expect draw([
+    "duration 8ns",
+    "task a every 8ns user 4ns priority 63",
+    "irq 1 every 8ns from 1ns cost 2ns",
+  ]) == "a11aaa.."
+}
+
+test "nested handlers each get their own cost, and no more" {
+  picture = draw([
+    "duration 11ns",
+    "irq 1 every 1s cost 3ns",
+    "irq 2 every 1s from 1ns cost 4ns priority 1",
+    "irq 3 every 1s from 3ns cost 2ns priority 2",
+  ])
+
+  expect picture == "122332211.."
+}
+
+test "an interrupt waits for a handler of its own priority or a higher one" {
+  picture = draw([
+    "duration 8ns",
+    "irq 1 every 1s cost 3ns priority 1",
+    "irq 2 every 1s from 1ns cost 2ns",
+    "irq 3 every 1s from 2ns cost 2ns priority 1",
+  ])
+
+  expect picture == "1113322."
+}
+
+test "no raise is lost in a storm" {
+  expect draw(["duration 11ns", "irq 1 every 1ns until 3ns cost 3ns"]) == "111111111.."
 }

@@ -1,0 +1,87 @@
+// Raises each interrupt on its period, and runs its handler once for each time that it's raised.
+import ./nanos { Length, Nanos }
+import ./run_queue { RunQueue }
+import ./scenario { Interrupt, Priority }
+import ./timers { Timers }
+
+// A handler that has begun. `left` is the processor time that it still needs.
+pub data Frame { interrupt: Size, priority: Priority, left: Length }
+
+// The handlers that have begun and not yet returned, from the outermost to the innermost.
+type Nest { frames: List<Frame> = [] }
+  // A handler is only ever interrupted by one of higher priority.
+  claim every i in 1..@frames.size { @frames[i - 1].priority < @frames[i].priority }
+
+fn Nest.admits(self, priority: Priority) -> Bool {
+  if @frames.last() is some(innermost) { priority > innermost.priority } else { true }
+}
+
+fn Nest.enter(edit self, frame: Frame) {
+  require @admits(frame.priority)
+  claim @frames == old @frames + [frame]
+
+  @frames.push(frame)
+}
+
+fn Nest.run(edit self, elapsed: Nanos) {
+  require @frames.size > 0 and elapsed <= @frames[@frames.size - 1].left
+
+  // The time comes off the handlers' work exactly once, and none of it off an outer handler's.
+  claim @frames.sum(frame => frame.left) == (old @frames).sum(frame => frame.left) - elapsed
+  claim @frames.size >= old @frames.size - 1
+  claim every i in 0..old @frames.size - 1 { @frames[i] == (old @frames)[i] }
+
+  innermost = @frames.size - 1
+  if elapsed == @frames[innermost].left {
+    @frames.truncate(innermost)
+  } else {
+    @frames[innermost].left -= elapsed
+  }
+}
+
+pub type Controller {
+  interrupts: [Interrupt],
+  timers: Timers,
+  nest: Nest,
+
+  // An interrupt is in `waiting` once, however many of its raises are in `backlog`. So a storm
+  // takes no memory.
+  backlog: List<Int>,
+  waiting: RunQueue,
+}
+
+pub fn Controller.new(interrupts: [Interrupt]) -> Controller {
+  var timers = Timers.new()
+  for id, interrupt in interrupts {
+    if interrupt.from < interrupt.until { timers.add(id, interrupt.from) }
+  }
+
+  backlog = List.filled(interrupts.size, 0)
+  Controller { interrupts, timers, nest: Nest {}, backlog, waiting: RunQueue.new() }
+}
+
+pub fn Controller.next_raise(self, limit: Int) -> Int { @timers.next_time(limit) }
+
+pub fn Controller.raise_due(edit self, now: Nanos) {
+  while @timers.pop_due(now) is some(id) {
+    interrupt = @interrupts[id]
+    if @backlog[id] == 0 { @waiting.add(id, interrupt.priority) }
+    @backlog[id] += 1
+    if now + interrupt.period < interrupt.until { @timers.add(id, now + interrupt.period) }
+  }
+}
+
+// Enters the most urgent waiting handler if it may, and returns the innermost handler, if any.
+pub fn Controller.dispatch(edit self) -> Frame? {
+  if @waiting.top_priority() is some(priority) and @nest.admits(priority) {
+    id = @waiting.remove_first()
+    @backlog[id] -= 1
+    if @backlog[id] > 0 { @waiting.add(id, priority) }
+    @nest.enter(Frame { interrupt: id, priority, left: @interrupts[id].cost })
+  }
+
+  @nest.frames.last()
+}
+
+// Records that the handler which `dispatch` returned ran for `elapsed`.
+pub fn Controller.run(edit self, elapsed: Nanos) { @nest.run(elapsed) }
