@@ -1,3 +1,4 @@
+import ./model
 import ./scenario as scenario_file
 
 // Draws a run with a letter for each nanosecond: the owner's initial, in capitals if it's a task in
@@ -88,4 +89,15 @@ test "an interrupt waits for a handler of its own priority or a higher one" {
 
 test "no raise is lost in a storm" {
   expect draw(["duration 11ns", "irq 1 every 1ns until 3ns cost 3ns"]) == "111111111.."
+}
+
+test "jumping between events matches the model at every nanosecond" {
+  scenario = model.small_scenario(each(0..1000))
+  var instants = List<model.Instant>()
+  run(scenario, span => {
+    expect span.end > instants.size
+    instants.grow_to(span.end, model.Instant { owner: span.owner, runnable: span.runnable })
+  })
+
+  expect instants == model.timeline(scenario)
 }

@@ -1,0 +1,123 @@
+// A slow and plain version of the machine, which takes one nanosecond at a time, and small
+// scenarios to try it on.
+import random
+import ./machine { Owner }
+import ./scenario { Activity, Interrupt, Scenario, Step, Task }
+
+// Returns a short scenario with few priorities and small times, so that events often coincide.
+pub fn small_scenario(seed: Int) -> Scenario {
+  var rng = random.new(seed)
+  var scenario = Scenario { duration: rng.between(1, 200), tick: rng.between(1, 8) }
+  for id in 0..rng.below(6) {
+    var steps = List<Step>()
+    for _ in 0..rng.between(1, 3) {
+      steps.push(Step { activity: Activity.all[rng.below(3)], length: rng.between(1, 6) })
+    }
+
+    scenario.tasks.push(Task {
+      name: "task{id}",
+      steps,
+      period: if rng.chance(0.7) { rng.between(1, 30) } else { none },
+      from: rng.below(12),
+      until: rng.between(12, 300),
+      priority: [0, 0, 1, 63][rng.below(4)],
+    })
+  }
+
+  for id in 0..rng.below(5) {
+    scenario.interrupts.push(Interrupt {
+      name: "irq{id}",
+      cost: rng.between(1, 6),
+      period: rng.between(1, 50),
+      from: rng.below(12),
+      until: rng.between(12, 300),
+      priority: [0, 1, 1, 63][rng.below(4)],
+    })
+  }
+
+  scenario
+}
+
+pub data Instant { owner: Owner, runnable: Size }
+
+// Returns what happens in each nanosecond of the run.
+pub fn timeline(scenario: Scenario) -> List<Instant> {
+  var tasks = TaskModel { states: scenario.tasks.map(_ => TaskState {}) }
+  var handlers = HandlerModel { unserved: scenario.interrupts.map(_ => 0) }
+  var instants = List<Instant>()
+  for now in 0..scenario.duration {
+    tasks.wake(scenario.tasks, now)
+    if now > 0 and now % scenario.tick == 0 { tasks.rotate(scenario.tasks) }
+    runnable = tasks.queue.size
+    owner = handlers.step(scenario.interrupts, now) else tasks.step(scenario.tasks)
+    instants.push(Instant { owner, runnable })
+  }
+
+  instants
+}
+
+// `script` has an item for each nanosecond that's left of the task's pass.
+type TaskState { script: List<Activity> = [], has_run: Bool = false }
+type TaskModel { states: List<TaskState>, queue: List<Size> = [] }
+
+fn begins_pass(task: Task, now: Int) -> Bool {
+  task.from <= now < task.until and (now - task.from) % (task.period else 1) == 0
+}
+
+fn TaskModel.wake(edit self, tasks: [Task], now: Int) {
+  for id, task in tasks {
+    edit state = @states[id]
+    if state.script.is_empty() and begins_pass(task, now) {
+      for step in task.steps { state.script.grow_by(step.length, step.activity) }
+    }
+
+    if state.script.first() is some(:user | :kernel) {
+      @queue.push_unique(id)
+    } else {
+      @queue.retain(other => other != id)
+      state.has_run = false
+      if not state.script.is_empty() { _ = state.script.remove(0) }
+    }
+  }
+}
+
+fn TaskModel.rotate(edit self, tasks: [Task]) {
+  for id in copy @queue {
+    has_rival = @queue.any(other => other != id and tasks[other].priority == tasks[id].priority)
+    if @states[id].has_run and has_rival {
+      @queue.retain(other => other != id)
+      @queue.push(id)
+      @states[id].has_run = false
+    }
+  }
+}
+
+fn TaskModel.step(edit self, tasks: [Task]) -> Owner {
+  id = @queue.min_by(other => -tasks[other].priority) else return :idle
+  @states[id].has_run = true
+  if @states[id].script.remove(0) is :user { :user(id) } else { :system(id) }
+}
+
+// `stack` has a handler's id for each nanosecond that it still needs, with the innermost last.
+type HandlerModel { unserved: List<Int>, queue: List<Size> = [], stack: List<Size> = [] }
+
+fn HandlerModel.step(edit self, interrupts: [Interrupt], now: Int) -> Owner? {
+  for id, interrupt in interrupts {
+    if interrupt.from <= now < interrupt.until and (now - interrupt.from) % interrupt.period == 0 {
+      @unserved[id] += 1
+      @queue.push_unique(id)
+    }
+  }
+
+  if @queue.find_min_by(id => -interrupts[id].priority) is some(position) {
+    id = @queue[position]
+    if @stack.all(other => interrupts[other].priority < interrupts[id].priority) {
+      @stack.grow_by(interrupts[id].cost, id)
+      @unserved[id] -= 1
+      _ = @queue.remove(position)
+      if @unserved[id] > 0 { @queue.push(id) }
+    }
+  }
+
+  :handler(try @stack.pop())
+}
