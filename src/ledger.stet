@@ -4,6 +4,8 @@ import ./machine { Owner }
 
 pub data TaskTally { user: Tally = Tally {}, system: Tally = Tally {} }
 
+pub fn TaskTally.total(self) -> Tally { @user.plus(@system) }
+
 pub type Ledger {
   pub readonly tasks: List<TaskTally>,
   pub readonly handlers: List<Tally>,

@@ -46,3 +46,10 @@ pub fn parse_scaled(number: Str, scale: Length) -> Int? {
   if numerator % denominator != 0 { return none }
   Int.of(scaled_whole + numerator / denominator)
 }
+
+// Writes a time in the largest unit that it's a whole number of.
+pub fn text(time: Nanos) -> Text {
+  if time == 0 { return "0s" }
+  unit = Unit.all.last_where(each_unit => time % each_unit.nanos == 0) else Unit.ns
+  "{time / unit.nanos}{unit.name}"
+}

@@ -28,3 +28,7 @@ test "a number that overflows is refused" {
 test "any time can be written in seconds" (time: Nanos) {
   expect parse("{time / second}.{(time % second).zero_pad(9)}s") == time
 }
+
+expect text(1500) == "1500ns" and text(90 * second) == "90s" and text(longest) == "36500d"
+
+test "a time that's written reads back" (time: Nanos) { expect parse(text(time)) == time }
