@@ -1,17 +1,98 @@
 // Runs a scenario, and keeps every account of it.
-import ./clocks { Clocks }
-import ./ledger { Ledger }
-import ./machine
+import ./adjust { Adjusted, Sampled }
+import ./clocks { Clocks, Tally }
+import ./ledger { Ledger, TaskTally }
+import ./machine { Owner, Span }
+import ./nanos { Length, Nanos }
 import ./scenario { Scenario }
 
-pub type Accounts { pub readonly ledger: Ledger, clocks: Clocks }
+// A task's user and system times at the latest reading, by each kind of sample.
+pub data Reading { tick: Adjusted, random: Adjusted }
 
-pub fn run(scenario: Scenario, seed: Int) -> Accounts {
-  var accounts = Accounts {
-    ledger: Ledger.new(scenario.tasks.size, scenario.interrupts.size),
-    clocks: Clocks.new(scenario.tick, seed),
+pub type Accounts {
+  pub readonly ledger: Ledger,
+  pub readonly readings: List<Reading>,
+
+  // The tasks that have run since the latest reading. A reading leaves the others as they are.
+  unread: List<Size>,
+}
+  claim @readings.size == @ledger.tasks.size
+  claim every id in 0..@readings.size {
+    @unread.has(id) or adds_up(@readings[id], @ledger.tasks[id])
   }
 
-  machine.run(scenario, span => accounts.ledger.charge(span.owner, accounts.clocks.read(span.end)))
+spec fn adds_up(reading: Reading, task: TaskTally) -> Bool {
+  exact = task.user.exact + task.system.exact
+  reading.tick.user + reading.tick.system == exact
+    and reading.random.user + reading.random.system == exact
+}
+
+spec fn has_not_fallen(before: Reading, after: Reading) -> Bool {
+  after.tick.user >= before.tick.user
+    and after.tick.system >= before.tick.system
+    and after.random.user >= before.random.user
+    and after.random.system >= before.random.system
+}
+
+// Adjusted times depend on when they're read. This reads them at each multiple of `interval`, as
+// top would, and at the end.
+pub fn run(scenario: Scenario, seed: Int, interval: Length) -> Accounts {
+  claim every id in 0..result.readings.size {
+    adds_up(result.readings[id], result.ledger.tasks[id])
+  }
+
+  var accounts = Accounts.new(scenario), clocks = Clocks.new(scenario.tick, seed)
+  var next_reading: Int = interval
+  machine.run(scenario, span => {
+    while accounts.now() < span.end {
+      // Readings that would find nothing new are skipped, so that an idle stretch costs nothing.
+      needs_reading = span.owner.task() is not none or not accounts.unread.is_empty()
+      if next_reading <= accounts.now() { next_reading = (accounts.now() + 1).round_up(interval) }
+      end = if needs_reading { min(span.end, next_reading) } else { span.end }
+      accounts.charge(span.owner, clocks.read(end))
+      if end == next_reading { accounts.take_reading() }
+    }
+  })
+
+  accounts.take_reading()
   accounts
+}
+
+fn Accounts.new(scenario: Scenario) -> Accounts {
+  Accounts {
+    ledger: Ledger.new(scenario.tasks.size, scenario.interrupts.size),
+    readings: List.filled(scenario.tasks.size, Reading {
+      tick: Adjusted.new(),
+      random: Adjusted.new(),
+    }),
+    unread: [],
+  }
+}
+
+pub fn Accounts.now(self) -> Nanos { @ledger.total.exact }
+
+fn Accounts.charge(edit self, owner: Owner, now: Tally) {
+  claim @readings == old @readings
+
+  if owner.task() is some(id) and @readings[id].is_current(@ledger.tasks[id]) { @unread.push(id) }
+  @ledger.charge(owner, now)
+}
+
+fn Accounts.take_reading(edit self) {
+  claim every id in 0..@readings.size { adds_up(@readings[id], @ledger.tasks[id]) }
+  claim every id in 0..@readings.size { has_not_fallen((old @readings)[id], @readings[id]) }
+
+  for id in @unread { @readings[id].update(@ledger.tasks[id]) }
+  @unread.clear()
+}
+
+fn Reading.is_current(self, task: TaskTally) -> Bool {
+  @tick.total() == task.user.exact + task.system.exact
+}
+
+fn Reading.update(edit self, task: TaskTally) {
+  TaskTally { user, system } = task
+  exact = user.exact + system.exact
+  @tick.update(Sampled { user: u64(user.tick), system: u64(system.tick) }, exact)
+  @random.update(Sampled { user: u64(user.random), system: u64(system.random) }, exact)
 }

@@ -23,7 +23,7 @@ test "every account matches the model" {
   seed = each(0..300)
   scenario = model.small_scenario(seed)
   instants = model.timeline(scenario)
-  ledger = run(scenario, seed).ledger
+  ledger = run(scenario, seed, 7).ledger
 
   expect ledger.total.exact == scenario.duration
   expect ledger.idle == model_tally(instants, :idle, scenario.tick, seed)
@@ -37,9 +37,52 @@ test "every account matches the model" {
   }
 }
 
+// Linux's steps, on a pair of user and system times.
+fn model_adjust(
+  previous: (Int, Int),
+  sampled_user: Int,
+  sampled_system: Int,
+  exact: Int,
+) -> (Int, Int) {
+  var system = if sampled_system == 0 {
+    0
+  } else {
+    exact * sampled_system / (sampled_user + sampled_system)
+  }
+
+  if system < previous.1 { system = previous.1 }
+  if exact - system < previous.0 {
+    (previous.0, exact - previous.0)
+  } else {
+    (exact - system, system)
+  }
+}
+
+test "adjusted times match a model that reads every task at every interval" {
+  seed = each(0..300)
+  scenario = model.small_scenario(seed)
+  instants = model.timeline(scenario)
+  interval = 1 + seed % 20
+
+  for id, reading in run(scenario, seed, interval).readings {
+    var tick = (0, 0), random_times = (0, 0)
+    for now in 1..=scenario.duration {
+      if now % interval != 0 and now != scenario.duration { continue }
+      user = model_tally(instants[..now], :user(id), scenario.tick, seed)
+      system = model_tally(instants[..now], :system(id), scenario.tick, seed)
+      tick = model_adjust(tick, user.tick, system.tick, user.exact + system.exact)
+      random_times =
+        model_adjust(random_times, user.random, system.random, user.exact + system.exact)
+    }
+
+    expect (reading.tick.user, reading.tick.system) == tick
+    expect (reading.random.user, reading.random.system) == random_times
+  }
+}
+
 test "a task that dodges the tick doesn't dodge random samples" {
   scenario = scenario_file.parse("duration 10s\ntask dodger every 1ms user 900us")
-  dodger = run(scenario, each(1..=3)).ledger.tasks[0].user
+  dodger = run(scenario, each(1..=3), nanos.second).ledger.tasks[0].user
   expect dodger.exact == 9 * nanos.second and dodger.tick == 0
 
   // The standard deviation is 30ms.

@@ -8,6 +8,13 @@ import ./scheduler { Scheduler }
 // Who has the processor. The number is a position in the scenario's tasks or interrupts.
 pub type Owner = idle | user(Size) | system(Size) | handler(Size)
 
+pub fn Owner.task(self) -> Size? {
+  match self {
+    :user(task) | :system(task) => task
+    :idle | :handler(_) => none
+  }
+}
+
 // A stretch of time in which nothing changes. It starts where the one before it ended.
 pub data Span { owner: Owner, end: Nanos, runnable: Size }
 

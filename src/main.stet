@@ -5,6 +5,7 @@ import cli
 import io
 import system
 import ./accounting
+import ./nanos { Interval }
 import ./report
 import ./scenario { Mistake, Scenario }
 
@@ -12,9 +13,11 @@ import ./scenario { Mistake, Scenario }
 data Options {
   file: cli.FileOrDash?,  // the scenario, or else standard input
   seed: Int = 1,          // chooses the random samples
+  // how often user and system times are read
+  interval: Interval = Interval { length: nanos.second },
 }
 
-Options is cli.Cli { file as "FILE" }
+Options is cli.Cli { file as "FILE", interval as "--interval TIME" }
 
 fn read_scenario(file: cli.FileOrDash?) -> Scenario {
   bytes = io.reader_or_stdin(file?.path()).read_all()
@@ -23,7 +26,7 @@ fn read_scenario(file: cli.FileOrDash?) -> Scenario {
 }
 
 fn print_accounts(scenario: Scenario, options: Options) {
-  accounts = accounting.run(scenario, options.seed)
+  accounts = accounting.run(scenario, options.seed, options.interval.length)
   io.with_stdout(print => print(report.text(scenario, accounts)))
 }
 

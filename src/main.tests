@@ -39,6 +39,7 @@ test "a missing file or a wrong option exits with 2" with scenarios {
     expect run_command("x")
       == CommandResult { exit_code: 2, stderr: "cputime: \"x\": no such file or folder\n" }
     expect run_command("dodge --seed x").exit_code == 2
+    expect run_command("dodge --interval 0s").exit_code == 2
   })
 }
 

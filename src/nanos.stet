@@ -35,6 +35,19 @@ pub fn parse(text: Str) -> Nanos? {
   none
 }
 
+// A length of time on the command line.
+pub data Interval { length: Length }
+
+Interval is Shown {
+  fn text(self) -> Text { text(@length) }
+}
+
+pub Interval is FromText {
+  misfit = "must be a length of time, such as 250us or 1.5s"
+
+  fn read(word: Str) -> Interval? { Interval { length: try Length.of(try parse(word)) } }
+}
+
 // Returns a decimal number times `scale`, or none unless that's a whole number that fits in an Int.
 pub fn parse_scaled(number: Str, scale: Length) -> Int? {
   (whole, fraction) = number.cut('.')

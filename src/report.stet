@@ -6,12 +6,13 @@ import ./scenario { Scenario }
 import ./time_table { Cell }
 
 pub fn text(scenario: Scenario, accounts: Accounts) -> Text {
-  sections = [
+  var sections: List<Text> = [
     "Simulated {nanos.text(scenario.duration)} with a tick every {nanos.text(scenario.tick)}. "
       + "Times are in milliseconds.\n",
     accounts_section(scenario, accounts),
   ]
 
+  if scenario.tasks.size > 0 { sections.push(modes_section(scenario, accounts)) }
   sections.join("\n")
 }
 
@@ -29,6 +30,30 @@ fn accounts_section(scenario: Scenario, accounts: Accounts) -> Text {
   rows.push(tally_row("idle", ledger.idle))
   rows.push(tally_row("total", ledger.total))
   time_table.format(["account", "exact", "tick", "random"], rows)
+}
+
+fn modes_section(scenario: Scenario, accounts: Accounts) -> Text {
+  var rows = List<List<Cell>>()
+  for id, task in scenario.tasks {
+    tally = accounts.ledger.tasks[id]
+    reading = accounts.readings[id]
+    rows.push([
+      :label(task.name),
+      :label("exact"),
+      :time(tally.user.exact),
+      :time(tally.system.exact),
+    ])
+    rows.push([:label(""), :label("tick"), :time(reading.tick.user), :time(reading.tick.system)])
+    rows.push([
+      :label(""),
+      :label("random"),
+      :time(reading.random.user),
+      :time(reading.random.system),
+    ])
+  }
+
+  "User and system time, with the sampled shares scaled to the exact total\n"
+    + time_table.format(["task", "by", "user", "system"], rows)
 }
 
 fn tally_row(name: Str, tally: Tally) -> List<Cell> {

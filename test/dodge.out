@@ -8,3 +8,15 @@ irq disk      2,369.210   2,368.000   2,371.000
 irq net       1,812.690   1,812.000   1,781.000
 idle              0.000       0.000       0.000
 total        60,000.000  60,000.000  60,000.000
+
+User and system time, with the sampled shares scaled to the exact total
+task    by               user         system
+dodger  exact   34,266.000000   5,711.000000
+        tick         0.000000  39,977.000000
+        random  34,249.101856   5,727.898144
+build   exact   10,449.100000   2,984.000000
+        tick    10,450.246942   2,982.853058
+        random  10,437.164545   2,995.935455
+shell   exact    1,806.000000     602.000000
+        tick     1,823.068981     584.931019
+        random   1,810.712815     597.287185
