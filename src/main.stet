@@ -6,18 +6,27 @@ import io
 import system
 import ./accounting
 import ./nanos { Interval }
+import ./ranking { Sampler, Threshold }
 import ./report
 import ./scenario { Mistake, Scenario }
 
 // Simulates tasks and interrupts, and compares sampled processor time with the exact time.
 data Options {
   file: cli.FileOrDash?,  // the scenario, or else standard input
-  seed: Int = 1,          // chooses the random samples
+  // flag larger errors: a share of the task's exact time, or a time
+  threshold: Threshold = :share(5 * ranking.one_percent),
+  rank_by: Sampler = :tick,  // whose errors are ranked
+  seed: Int = 1,             // chooses the random samples
   // how often user and system times are read
   interval: Interval = Interval { length: nanos.second },
 }
 
-Options is cli.Cli { file as "FILE", interval as "--interval TIME" }
+Options is cli.Cli {
+  file as "FILE",
+  threshold as "-t --threshold ERROR",
+  rank_by as "--rank-by",
+  interval as "--interval TIME"
+}
 
 fn read_scenario(file: cli.FileOrDash?) -> Scenario {
   bytes = io.reader_or_stdin(file?.path()).read_all()
@@ -27,7 +36,9 @@ fn read_scenario(file: cli.FileOrDash?) -> Scenario {
 
 fn print_accounts(scenario: Scenario, options: Options) {
   accounts = accounting.run(scenario, options.seed, options.interval.length)
-  io.with_stdout(print => print(report.text(scenario, accounts)))
+  io.with_stdout(
+    print => print(report.text(scenario, accounts, options.rank_by, options.threshold))
+  )
 }
 
 fn report_error(exit_code: u8, message: Str) -> u8 {

@@ -24,6 +24,24 @@ test "the seed chooses the random samples" with scenarios {
   })
 }
 
+test "the threshold and the sampler decide who is flagged" with scenarios {
+  with_tool(() => {
+    input = "duration 1s\ntask dodger every 1ms user 900us"
+    expect run_command("-t 899999999ns", input: input).stdout.contains("   1  dodger")
+    expect run_command("-t 900ms", input: input).stdout
+      .contains("Escaped tick sampling by more than 900ms: nobody")
+    expect run_command("--rank-by random", input: input).stdout
+      .contains("Escaped random sampling by more than 5%: nobody")
+  })
+}
+
+test "a nanosecond that's charged as a century" with scenarios {
+  with_tool(() => {
+    input = "duration 36500d\ntick 36500d\ntask unlucky from 3153599999999999999ns user 1ns"
+    expect run_command("", input: input).stdout.contains("+315359999999999999900.0%")
+  })
+}
+
 test "a mistake in the scenario exits with 1" with scenarios {
   with_tool(() => {
     expect run_command("", input: "duration 1s\nirq a every 1ms")
@@ -40,6 +58,7 @@ test "a missing file or a wrong option exits with 2" with scenarios {
       == CommandResult { exit_code: 2, stderr: "cputime: \"x\": no such file or folder\n" }
     expect run_command("dodge --seed x").exit_code == 2
     expect run_command("dodge --interval 0s").exit_code == 2
+    expect run_command("dodge --threshold 5").exit_code == 2
   })
 }
 

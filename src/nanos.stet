@@ -50,6 +50,8 @@ pub Interval is FromText {
 
 // Returns a decimal number times `scale`, or none unless that's a whole number that fits in an Int.
 pub fn parse_scaled(number: Str, scale: Length) -> Int? {
+  claim if result is some(scaled) { scaled >= 0 }
+
   (whole, fraction) = number.cut('.')
   scaled_whole = try (try whole.parse_digits(10)).checked_mul(scale)
   digits = fraction else return scaled_whole

@@ -2,18 +2,62 @@
 import ./accounting { Accounts }
 import ./clocks { Tally }
 import ./nanos
+import ./ranking { Finding, Sampler, Threshold }
 import ./scenario { Scenario }
 import ./time_table { Cell }
 
-pub fn text(scenario: Scenario, accounts: Accounts) -> Text {
+pub fn text(
+  scenario: Scenario,
+  accounts: Accounts,
+  sampler: Sampler,
+  threshold: Threshold,
+) -> Text {
   var sections: List<Text> = [
     "Simulated {nanos.text(scenario.duration)} with a tick every {nanos.text(scenario.tick)}. "
       + "Times are in milliseconds.\n",
+    ranking_section(scenario, accounts, sampler, threshold),
     accounts_section(scenario, accounts),
   ]
 
   if scenario.tasks.size > 0 { sections.push(modes_section(scenario, accounts)) }
   sections.join("\n")
+}
+
+fn ranking_section(
+  scenario: Scenario,
+  accounts: Accounts,
+  sampler: Sampler,
+  threshold: Threshold,
+) -> Text {
+  flagged = ranking.rank(accounts.ledger.tasks.map(task => task.total()), sampler, threshold)
+  rule = "{sampler.name} sampling by more than {threshold}"
+  findings_table("Overcharged under {rule}", flagged.overcharged, scenario)
+    + "\n"
+    + findings_table("Escaped {rule}", flagged.escaped, scenario)
+}
+
+fn findings_table(title: Str, findings: [Finding], scenario: Scenario) -> Text {
+  if findings.is_empty() { return "{title}: nobody\n" }
+
+  var rows = List<List<Cell>>()
+  for index, found in findings {
+    rows.push([
+      :figure("{index + 1}"),
+      :label(scenario.tasks[found.task].name),
+      :time(found.exact),
+      :time(found.sampled),
+      :difference(found.error()),
+      :figure(percent_error(found)),
+    ])
+  }
+
+  "{title}\n" + time_table.format(["rank", "task", "exact", "sampled", "error", "of exact"], rows)
+}
+
+fn percent_error(found: Finding) -> Text {
+  tenths = (i128(found.error().abs()) * 1000).div_round(found.exact, :half_up)
+    else panic("a task that never ran is never sampled, and so has no error")
+  "{time_table.sign(found.error())}{tenths / 10}.{tenths % 10}%"
 }
 
 fn accounts_section(scenario: Scenario, accounts: Accounts) -> Text {
@@ -29,7 +73,7 @@ fn accounts_section(scenario: Scenario, accounts: Accounts) -> Text {
 
   rows.push(tally_row("idle", ledger.idle))
   rows.push(tally_row("total", ledger.total))
-  time_table.format(["account", "exact", "tick", "random"], rows)
+  "Processor time by each clock\n" + time_table.format(["account", "exact", "tick", "random"], rows)
 }
 
 fn modes_section(scenario: Scenario, accounts: Accounts) -> Text {

@@ -1,5 +1,14 @@
 Simulated 1m with a tick every 1ms. Times are in milliseconds.
 
+Overcharged under tick sampling by more than 5%
+rank  task        exact     sampled        error  of exact
+   1  build  13,433.100  53,019.000  +39,585.900   +294.7%
+
+Escaped tick sampling by more than 5%
+rank  task     exact  sampled    error  of exact
+   1  dodger  39,977      438  -39,539    -98.9%
+
+Processor time by each clock
 account           exact        tick      random
 task dodger  39,977.000     438.000  39,880.000
 task build   13,433.100  53,019.000  13,541.000
