@@ -2,6 +2,7 @@
 import ./adjust { Adjusted, Sampled }
 import ./clocks { Clocks, Tally }
 import ./ledger { Ledger, TaskTally }
+import ./load { LoadAverages }
 import ./machine { Owner, Span }
 import ./nanos { Length, Nanos }
 import ./scenario { Scenario }
@@ -12,6 +13,7 @@ pub data Reading { tick: Adjusted, random: Adjusted }
 pub type Accounts {
   pub readonly ledger: Ledger,
   pub readonly readings: List<Reading>,
+  pub readonly load: LoadAverages,
 
   // The tasks that have run since the latest reading. A reading leaves the others as they are.
   unread: List<Size>,
@@ -50,6 +52,7 @@ pub fn run(scenario: Scenario, seed: Int, interval: Length) -> Accounts {
       if next_reading <= accounts.now() { next_reading = (accounts.now() + 1).round_up(interval) }
       end = if needs_reading { min(span.end, next_reading) } else { span.end }
       accounts.charge(span.owner, clocks.read(end))
+      accounts.load.advance(end, span.runnable)
       if end == next_reading { accounts.take_reading() }
     }
   })
@@ -65,6 +68,7 @@ fn Accounts.new(scenario: Scenario) -> Accounts {
       tick: Adjusted.new(),
       random: Adjusted.new(),
     }),
+    load: LoadAverages.new(),
     unread: [],
   }
 }

@@ -88,3 +88,19 @@ test "a task that dodges the tick doesn't dodge random samples" {
   // The standard deviation is 30ms.
   expect (dodger.random - dodger.exact).abs() < 120 * nanos.millisecond
 }
+
+test "the load counts waiting tasks, and decays through an idle stretch" {
+  tasks = "tick 1s\ntask a until 1s user 3601s\ntask b until 1s user 3601s"
+  busy = scenario_file.parse("duration 119m\n{tasks}")
+  expect run(busy, 1, nanos.second).load.figures() == ["2.00", "2.00", "2.00"]
+
+  // Both end just after the sample at two hours. Five minutes later, the averages are
+  // 2/e^5, 2/e and 2/e^(1/3).
+  rested = scenario_file.parse("duration 125m\n{tasks}")
+  expect run(rested, 1, nanos.second).load.figures() == ["0.01", "0.74", "1.43"]
+}
+
+test "a century between two wakeups takes no time, however short the tick and the interval" {
+  scenario = scenario_file.parse("duration 36500d\ntick 1ns\ntask a every 36499d user 5ns")
+  expect run(scenario, 1, 1).ledger.tasks[0].user == Tally { exact: 10, tick: 10, random: 10 }
+}

@@ -20,6 +20,7 @@ pub fn text(
   ]
 
   if scenario.tasks.size > 0 { sections.push(modes_section(scenario, accounts)) }
+  sections.push("Load averages over 1, 5 and 15 minutes: {accounts.load.figures().join(" ")}\n")
   sections.join("\n")
 }
 

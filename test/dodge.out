@@ -29,3 +29,5 @@ build   exact   10,449.100000   2,984.000000
 shell   exact    1,806.000000     602.000000
         tick     1,823.068981     584.931019
         random   1,810.712815     597.287185
+
+Load averages over 1, 5 and 15 minutes: 0.63 0.18 0.06

@@ -1,0 +1,73 @@
+// The 1, 5 and 15 minute load averages: running means of the number of runnable tasks, which is
+// sampled every five seconds.
+import cost
+import ./nanos { Nanos }
+
+const sample_period = 5 * nanos.second
+
+// Numbers here have 32 bits after the point. With Linux's 11, catching up in one go would round
+// visibly differently from taking each sample in turn.
+const one = 1 << 32
+
+type Fraction = Int where 0 <= it <= one
+type Level = Int where it >= 0
+
+// How much of each average is left after a sample: e^(-5/60), e^(-5/300) and e^(-5/900).
+const decay_rates: [Fraction; 3] = [3_951_560_672, 4_223_977_731, 4_271_172_524]
+
+pub type LoadAverages { levels: [Level; 3] = [0; 3], next_sample: Int = sample_period }
+
+pub fn LoadAverages.new() -> LoadAverages { LoadAverages {} }
+
+// Takes all of the samples that are due by `now`. The count has been `runnable` since the last
+// call.
+pub fn LoadAverages.advance(edit self, now: Nanos, runnable: Size) {
+  if now < @next_sample { return }
+
+  samples = (now - @next_sample) / sample_period + 1
+  @next_sample += samples * sample_period
+  for i, rate in decay_rates {
+    @levels[i] = catch_up(@levels[i], runnable, rate, u64(samples))
+  }
+}
+
+// Returns the three averages, to two decimal places.
+pub fn LoadAverages.figures(self) -> List<Text> {
+  @levels.map(level => {
+    hundredths = level.mul_div(100, one, :half_up) else panic("the result is less than the level")
+    "{hundredths / 100}.{(hundredths % 100).zero_pad(2)}"
+  })
+}
+
+// Each sample shrinks the gap between an average and the count by the same rate, so n samples
+// shrink it by that rate to the nth power.
+fn catch_up(level: Level, runnable: Size, rate: Fraction, samples: u64) -> Level {
+  claim cost.steps() <= samples.bit_width() + 1
+
+  // An average never overshoots the count or moves away from it. So it can't rise while idle.
+  claim min(level, runnable * one) <= result <= max(level, runnable * one)
+
+  target = runnable * one
+  if level >= target {
+    target + scale(level - target, power(rate, samples))
+  } else {
+    target - scale(target - level, power(rate, samples))
+  }
+}
+
+fn power(base: Fraction, exponent: u64) -> Fraction {
+  var product: Fraction = one, square = base
+  for bit in 0..exponent.bit_width() {
+    if (exponent >> bit) & 1 == 1 { product = scale(product, square) }
+    square = scale(square, square)
+  }
+
+  product
+}
+
+// Rounds to the nearest.
+fn scale(amount: Level, fraction: Fraction) -> Level {
+  claim result <= amount
+
+  Int((i128(amount) * fraction + one / 2) / one)
+}

@@ -1,0 +1,50 @@
+fn as_float(level: Level) -> F64 { F64(level) / F64(one) }
+
+test "a minute of one busy task" {
+  var load = LoadAverages.new()
+  load.advance(60 * nanos.second, 1)
+  expect load.figures() == ["0.63", "0.18", "0.06"]
+}
+
+test "only the count at each fifth second matters" {
+  var load = LoadAverages.new()
+  load.advance(5 * nanos.second - 1, 99)
+  expect load.figures() == ["0.00", "0.00", "0.00"]
+  load.advance(5 * nanos.second, 10)
+  load.advance(10 * nanos.second - 1, 99)
+  expect load.figures() == ["0.80", "0.17", "0.06"]
+}
+
+test "a century of idle time leaves nothing" {
+  var load = LoadAverages.new()
+  load.advance(86_400 * nanos.second, 1_000_000)
+  expect load.figures() == ["1000000.00", "1000000.00", "1000000.00"]
+  load.advance(nanos.longest, 0)
+  expect load.levels == [0, 0, 0]
+}
+
+type Stretch { seconds: u16, runnable: u8 }
+
+test "catching up matches a sample every five seconds, in floats" (stretches: [Stretch; 4]) {
+  var load = LoadAverages.new(), expected = [0.0; 3], now = 0
+  for stretch in stretches {
+    samples = (now + stretch.seconds) / 5 - now / 5
+    now += stretch.seconds
+    load.advance(now * nanos.second, stretch.runnable)
+
+    for i, window in [60.0, 300.0, 900.0] {
+      kept = F64(-5.0 / window).exp()
+      for _ in 0..samples {
+        expected[i] = expected[i] * kept + F64(stretch.runnable) * (1.0 - kept)
+      }
+
+      expect (as_float(load.levels[i]) - expected[i]).abs() < 0.000_01
+    }
+  }
+}
+
+test "each decay rate is the nearest to its exponential" {
+  for i, window in [60.0, 300.0, 900.0] {
+    expect F64(decay_rates[i]) == (F64(-5.0 / window).exp() * F64(one)).round()
+  }
+}
