@@ -10,6 +10,9 @@ import ./scenario { Scenario }
 // A task's user and system times at the latest reading, by each kind of sample.
 pub data Reading { tick: Adjusted, random: Adjusted }
 
+// What a reading found of one task.
+pub data Snapshot { time: Nanos, task: Size, exact: Nanos, reading: Reading, load: LoadAverages }
+
 pub type Accounts {
   pub readonly ledger: Ledger,
   pub readonly readings: List<Reading>,
@@ -29,6 +32,11 @@ spec fn adds_up(reading: Reading, task: TaskTally) -> Bool {
     and reading.random.user + reading.random.system == exact
 }
 
+spec fn Accounts.is_settled(self) -> Bool {
+  @readings.size == @ledger.tasks.size
+    and every id in 0..@readings.size { adds_up(@readings[id], @ledger.tasks[id]) }
+}
+
 spec fn has_not_fallen(before: Reading, after: Reading) -> Bool {
   after.tick.user >= before.tick.user
     and after.tick.system >= before.tick.system
@@ -37,11 +45,14 @@ spec fn has_not_fallen(before: Reading, after: Reading) -> Bool {
 }
 
 // Adjusted times depend on when they're read. This reads them at each multiple of `interval`, as
-// top would, and at the end.
-pub fn run(scenario: Scenario, seed: Int, interval: Length) -> Accounts {
-  claim every id in 0..result.readings.size {
-    adds_up(result.readings[id], result.ledger.tasks[id])
-  }
+// top would, and at the end. `on_reading` gets each task that has run since the reading before.
+pub fn run_and_watch<E>(
+  scenario: Scenario,
+  seed: Int,
+  interval: Length,
+  on_reading: fn(Snapshot) fails E,
+) -> Accounts {
+  claim if succeeds { result.is_settled() }
 
   var accounts = Accounts.new(scenario), clocks = Clocks.new(scenario.tick, seed)
   var next_reading: Int = interval
@@ -53,12 +64,18 @@ pub fn run(scenario: Scenario, seed: Int, interval: Length) -> Accounts {
       end = if needs_reading { min(span.end, next_reading) } else { span.end }
       accounts.charge(span.owner, clocks.read(end))
       accounts.load.advance(end, span.runnable)
-      if end == next_reading { accounts.take_reading() }
+      if end == next_reading { accounts.take_reading(on_reading) }
     }
   })
 
-  accounts.take_reading()
+  accounts.take_reading(on_reading)
   accounts
+}
+
+pub fn run(scenario: Scenario, seed: Int, interval: Length) -> Accounts {
+  claim result.is_settled()
+
+  run_and_watch(scenario, seed, interval, _ => {})
 }
 
 fn Accounts.new(scenario: Scenario) -> Accounts {
@@ -82,11 +99,24 @@ fn Accounts.charge(edit self, owner: Owner, now: Tally) {
   @ledger.charge(owner, now)
 }
 
-fn Accounts.take_reading(edit self) {
-  claim every id in 0..@readings.size { adds_up(@readings[id], @ledger.tasks[id]) }
+fn Accounts.take_reading<E>(edit self, on_reading: fn(Snapshot) fails E) {
+  claim @is_settled()
   claim every id in 0..@readings.size { has_not_fallen((old @readings)[id], @readings[id]) }
 
   for id in @unread { @readings[id].update(@ledger.tasks[id]) }
+
+  @unread.sort()
+  for task in @unread {
+    exact = @ledger.tasks[task].total().exact
+    on_reading(Snapshot {
+      time: @ledger.total.exact,
+      task,
+      exact,
+      reading: @readings[task],
+      load: @load,
+    })
+  }
+
   @unread.clear()
 }
 

@@ -80,6 +80,33 @@ test "adjusted times match a model that reads every task at every interval" {
   }
 }
 
+test "from one reading to the next, times never fall and always add up" {
+  seed = each(0..300)
+  scenario = model.small_scenario(seed)
+  instants = model.timeline(scenario)
+  var latest = scenario.tasks.map(_ => Reading { tick: Adjusted.new(), random: Adjusted.new() })
+  var position = (0, 0)
+  accounts = run_and_watch(scenario, seed, 1 + seed % 20, snapshot => {
+    expect (Int(snapshot.time), Int(snapshot.task)) > position
+    position = (snapshot.time, snapshot.task)
+
+    exact = instants[..snapshot.time].count(instant => instant.owner.task() == snapshot.task)
+    expect snapshot.exact == exact
+    before = latest[snapshot.task]
+    for (earlier, later) in [
+      (before.tick, snapshot.reading.tick),
+      (before.random, snapshot.reading.random),
+    ] {
+      expect later.user >= earlier.user and later.system >= earlier.system
+      expect later.user + later.system == exact
+    }
+
+    latest[snapshot.task] = snapshot.reading
+  })
+
+  expect latest == accounts.readings
+}
+
 test "a task that dodges the tick doesn't dodge random samples" {
   scenario = scenario_file.parse("duration 10s\ntask dodger every 1ms user 900us")
   dodger = run(scenario, each(1..=3), nanos.second).ledger.tasks[0].user

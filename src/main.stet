@@ -5,6 +5,7 @@ import cli
 import io
 import system
 import ./accounting
+import ./history
 import ./nanos { Interval }
 import ./ranking { Sampler, Threshold }
 import ./report
@@ -12,13 +13,18 @@ import ./scenario { Mistake, Scenario }
 
 // Simulates tasks and interrupts, and compares sampled processor time with the exact time.
 data Options {
-  file: cli.FileOrDash?,  // the scenario, or else standard input
-  // flag larger errors: a share of the task's exact time, or a time
+  // the scenario, or else standard input
+  file: cli.FileOrDash?,
+  // flag errors over this percentage or time
   threshold: Threshold = :share(5 * ranking.one_percent),
-  rank_by: Sampler = :tick,  // whose errors are ranked
-  seed: Int = 1,             // chooses the random samples
+  // whose errors are ranked
+  rank_by: Sampler = :tick,
+  // chooses the random samples
+  seed: Int = 1,
   // how often user and system times are read
   interval: Interval = Interval { length: nanos.second },
+  // print every reading in place of the report
+  history: Bool,
 }
 
 Options is cli.Cli {
@@ -35,10 +41,21 @@ fn read_scenario(file: cli.FileOrDash?) -> Scenario {
 }
 
 fn print_accounts(scenario: Scenario, options: Options) {
-  accounts = accounting.run(scenario, options.seed, options.interval.length)
-  io.with_stdout(
-    print => print(report.text(scenario, accounts, options.rank_by, options.threshold))
-  )
+  interval = options.interval.length
+  io.with_stdout(print => {
+    if options.history {
+      print(history.heading)
+      _ = accounting.run_and_watch(
+        scenario,
+        options.seed,
+        interval,
+        snapshot => print(history.line(scenario, snapshot)),
+      )
+    } else {
+      accounts = accounting.run(scenario, options.seed, interval)
+      print(report.text(scenario, accounts, options.rank_by, options.threshold))
+    }
+  })
 }
 
 fn report_error(exit_code: u8, message: Str) -> u8 {

@@ -35,6 +35,28 @@ test "the threshold and the sampler decide who is flagged" with scenarios {
   })
 }
 
+test "the history skips readings that find nothing new, and ends with the run" with scenarios {
+  input = """
+    duration 64s
+    tick 1s
+    task late from 62s user 1h
+    task early until 1s user 8s kernel 4s
+    """
+
+  // Each tick period has just one kind of work, so both kinds of sample are exact.
+  lines = [
+    "time task exact tick_user tick_system random_user random_system load1 load5 load15",
+    "10000000000 early 10000000000 8000000000 2000000000 8000000000 2000000000 0.15 0.03 0.01",
+    "20000000000 early 12000000000 8000000000 4000000000 8000000000 4000000000 0.13 0.03 0.01",
+    "64000000000 late 2000000000 2000000000 0 2000000000 0 0.07 0.03 0.01",
+  ]
+
+  expected = CommandResult { stdout: lines.join("\n").replace(" ", "\t") + "\n" }
+  with_tool(() => {
+    expect run_command("--history --interval 10s", input: input) == expected
+  })
+}
+
 test "a nanosecond that's charged as a century" with scenarios {
   with_tool(() => {
     input = "duration 36500d\ntick 36500d\ntask unlucky from 3153599999999999999ns user 1ns"
