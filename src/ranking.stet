@@ -58,6 +58,8 @@ pub fn rank(tallies: [Tally], sampler: Sampler, threshold: Threshold) -> Ranking
         or result.escaped.has(found))
   }
 
+  claim is_largest_first(result.overcharged) and is_largest_first(result.escaped)
+
   // Whatever the threshold, a task that was charged correctly isn't accused.
   claim every found in result.overcharged { found.sampled > found.exact }
   claim every found in result.escaped { found.sampled < found.exact }
@@ -90,6 +92,13 @@ spec fn is_over(error: Int, exact: Int, threshold: Threshold) -> Bool {
   match threshold {
     :time(time) => error > time
     :share(millionths) => error * 1_000_000 > exact * millionths
+  }
+}
+
+spec fn is_largest_first(findings: [Finding]) -> Bool {
+  every i in 1..findings.size {
+    (findings[i - 1].sampled - findings[i - 1].exact).abs()
+      >= (findings[i].sampled - findings[i].exact).abs()
   }
 }
 
