@@ -131,3 +131,52 @@ test "a century between two wakeups takes no time, however short the tick and th
   scenario = scenario_file.parse("duration 36500d\ntick 1ns\ntask a every 36499d user 5ns")
   expect run(scenario, 1, 1).ledger.tasks[0].user == Tally { exact: 10, tick: 10, random: 10 }
 }
+
+fn stretched(take scenario: Scenario, factor: Int) -> Scenario {
+  scenario.duration *= factor
+  scenario.tick *= factor
+  for edit task in scenario.tasks {
+    if edit task.period is some(period) { period *= factor }
+    task.from *= factor
+    task.until *= factor
+    for i in 0..task.steps.size { task.steps[i].length *= factor }
+  }
+
+  for edit interrupt in scenario.interrupts {
+    interrupt.cost *= factor
+    interrupt.period *= factor
+    interrupt.from *= factor
+    interrupt.until *= factor
+  }
+
+  scenario
+}
+
+test "stretching a run over decades stretches its accounts exactly" {
+  scenario = model.small_scenario(each(0..200))
+  factor = nanos.longest / 300
+  short = run(scenario, 1, 7).ledger
+  long = run(stretched(scenario, factor), 1, 7 * factor).ledger
+
+  for id, task in short.tasks {
+    expect long.tasks[id].total().exact == task.total().exact * factor
+    expect long.tasks[id].total().tick == task.total().tick * factor
+  }
+
+  for id, handler in short.handlers { expect long.handlers[id].exact == handler.exact * factor }
+}
+
+test "nothing overflows when every time is near the limit" {
+  time = nanos.text(nanos.longest - each(0, 1))
+  start = nanos.text(each(0, 2, nanos.longest - 1, nanos.longest))
+  lines: List<Text> = [
+    "duration 36500d",
+    "tick {time}",
+    "task a every {time} from {start} user 1ns sleep {time}",
+    "task b every {time} kernel {time}",
+    "irq c every {time} from {start} cost {each("1ns", "36500d")}",
+  ]
+
+  accounts = run(scenario_file.parse(lines.join("\n")), 1, nanos.longest - 1)
+  expect accounts.now() == nanos.longest
+}

@@ -1,0 +1,35 @@
+#!/bin/sh
+# Runs the built program, $PROGRAM, on long and wide scenarios whose answers are known.
+set -eu
+
+# Checks for a whole line in the file out, ignoring the spaces that align its columns.
+expect_line() {
+  tr -s ' ' < out | grep -qxF -- "$1" || { echo "expected '$1' in: $(head -n 30 out)"; exit 1; }
+}
+
+# An hour at 1000 Hz, with 25 million spans. The inner handler always lands inside the outer one.
+"$PROGRAM" --threshold 0s > out <<END
+duration 1h
+task dodger every 1ms priority 1 user 700us kernel 100us
+task victim user 1h
+irq outer every 1ms from 100us cost 50us
+irq inner every 1ms from 110us cost 20us priority 1
+END
+expect_line ' 1 dodger 2,880,000 0 -2,880,000 -100.0%'
+expect_line ' 1 victim 468,000 3,600,000 +3,132,000 +669.2%'
+grep -q '^irq outer  *180,000  *0 ' out
+grep -q '^irq inner  *72,000  *0 ' out
+
+# A century that's nearly all idle, with a tick every nanosecond.
+"$PROGRAM" > out <<END
+duration 36500d
+tick 1ns
+task daily every 1d user 1s
+END
+expect_line 'task daily 36,500,000 36,500,000 36,500,000'
+expect_line 'Load averages over 1, 5 and 15 minutes: 0.00 0.00 0.00'
+
+# 100,000 tasks take turns.
+awk 'BEGIN { print "duration 1000s"; for (i = 0; i < 100000; i++) print "task t" i " user 1h" }' > wide
+"$PROGRAM" wide > out
+[ "$(grep -c '^task t[0-9]*  *10  *10  *10$' out)" = 100000 ]
