@@ -15,3 +15,25 @@
 6. Catching up the load averages after an idle stretch takes logarithmic time, and gives what
    updating them every five seconds would have given, to far more places than are shown.
 7. The same scenario and seed always give the same report.
+
+## Other rules
+- A sample charges a whole tick period to whoever it finds, which may be a handler or idle. Taking
+  it costs no simulated time, so write an `irq` to model the tick's own cost.
+- A tick samples the nanosecond before it. So a task that wakes on the tick isn't seen by that tick,
+  and one that runs right up to it is. The load samples do the same.
+- If a run ends partway through a tick period, that period has no tick sample, and has a random one
+  only if it fell inside the run. So the sampled totals can differ from the duration by under a tick.
+- A task's turn ends at a tick if it has run since it reached the front of its queue, and another
+  task of its priority is waiting. That holds even if it's preempted or interrupted at the time.
+- A task that wakes goes behind the others of its priority, but ahead of one whose turn ends at the
+  same moment. Tasks or interrupts that are due at the same moment queue in the file's order.
+- A periodic task that overruns misses the wakeups that it ran through. A pass that has begun by
+  `until` is finished. A task that goes straight from one pass to the next keeps its place.
+- No interrupt is merged or dropped. One that can't preempt the running handler waits, and waiting
+  interrupts of equal priority take turns.
+- A handler's time is never part of a task's. Handlers and idle have accounts, but aren't ranked.
+- The scaled system time is rounded down, and a task that was never sampled gets user time.
+- Tasks are ranked by the size of the error in time, even when the threshold is a percentage. Ties
+  are in the file's order. A percentage has at most four decimals.
+- The load counts tasks that are running, interrupted or waiting for the processor.
+- A name is one word with no `#` or control character, and no two tasks or interrupts share one.
