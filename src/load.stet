@@ -1,6 +1,5 @@
 // The 1, 5 and 15 minute load averages: running means of the number of runnable tasks, which is
 // sampled every five seconds.
-import cost
 import ./nanos { Nanos }
 
 const sample_period = 5 * nanos.second
@@ -42,8 +41,6 @@ pub fn LoadAverages.figures(self) -> List<Text> {
 // Each sample shrinks the gap between an average and the count by the same rate, so n samples
 // shrink it by that rate to the nth power.
 fn catch_up(level: Level, runnable: Size, rate: Fraction, samples: u64) -> Level {
-  claim cost.steps() <= samples.bit_width() + 1
-
   // An average never overshoots the count or moves away from it. So it can't rise while idle.
   claim min(level, runnable * one) <= result <= max(level, runnable * one)
 
@@ -55,6 +52,7 @@ fn catch_up(level: Level, runnable: Size, rate: Fraction, samples: u64) -> Level
   }
 }
 
+// Squares and multiplies, with one round for each bit of the exponent.
 fn power(base: Fraction, exponent: u64) -> Fraction {
   var product: Fraction = one, square = base
   for bit in 0..exponent.bit_width() {

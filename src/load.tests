@@ -48,3 +48,10 @@ test "each decay rate is the nearest to its exponential" {
     expect F64(decay_rates[i]) == (F64(-5.0 / window).exp() * F64(one)).round()
   }
 }
+
+// Taking these samples one at a time would never finish. At a rate of one, nothing decays, so
+// stopping once the gap has gone wouldn't help either.
+test "catching up takes logarithmic time" {
+  expect catch_up(7 * one, 0, one, u64.max_value()) == 7 * one
+  expect catch_up(7 * one, 0, decay_rates[2], 1 << 63) == 0
+}
