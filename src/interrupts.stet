@@ -17,7 +17,7 @@ fn Nest.admits(self, priority: Priority) -> Bool {
 }
 
 fn Nest.enter(edit self, frame: Frame) {
-  require @admits(frame.priority)
+  proved require @admits(frame.priority)
   claim @frames == old @frames + [frame]
 
   @frames.push(frame)
