@@ -58,7 +58,10 @@ pub fn rank(tallies: [Tally], sampler: Sampler, threshold: Threshold) -> Ranking
         or result.escaped.has(found))
   }
 
-  claim is_largest_first(result.overcharged) and is_largest_first(result.escaped)
+  claim is_in_rank_order(result.overcharged) and is_in_rank_order(result.escaped)
+
+  // No task is listed twice, whether in one list or in both.
+  claim is_each_task_once(result.overcharged + result.escaped)
 
   // Whatever the threshold, a task that was charged correctly isn't accused.
   claim every found in result.overcharged { found.sampled > found.exact }
@@ -95,10 +98,22 @@ spec fn is_over(error: Int, exact: Int, threshold: Threshold) -> Bool {
   }
 }
 
-spec fn is_largest_first(findings: [Finding]) -> Bool {
-  every i in 1..findings.size {
-    (findings[i - 1].sampled - findings[i - 1].exact).abs()
-      >= (findings[i].sampled - findings[i].exact).abs()
+// The largest error comes first, and ties are in the file's order.
+spec fn is_in_rank_order(findings: [Finding]) -> Bool {
+  every later in 0..findings.size {
+    every earlier in 0..later { outranks(findings[earlier], findings[later]) }
+  }
+}
+
+spec fn outranks(a: Finding, b: Finding) -> Bool {
+  a_error = (a.sampled - a.exact).abs()
+  b_error = (b.sampled - b.exact).abs()
+  a_error > b_error or (a_error == b_error and a.task < b.task)
+}
+
+spec fn is_each_task_once(findings: [Finding]) -> Bool {
+  every later in 0..findings.size {
+    every earlier in 0..later { findings[earlier].task != findings[later].task }
   }
 }
 
