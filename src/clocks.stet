@@ -26,6 +26,7 @@ pub type Clocks {
   random_sample: Int,
 }
   claim @period_start % @tick == 0 and @period_start <= @random_sample < @period_start + @tick
+  claim @random_sample == @period_start + random_offset(@seed, @period_start / @tick, @tick)
 
 pub fn Clocks.new(tick: Length, seed: Int) -> Clocks {
   Clocks { tick, seed, period_start: 0, random_sample: random_offset(seed, 0, tick) }
@@ -38,6 +39,10 @@ pub fn Clocks.read(edit self, now: Nanos) -> Tally {
   claim result.tick == now / @tick * @tick
   claim result.random == result.tick or result.random == result.tick + @tick
 
+  // The random clock charges a period once its sample has passed, whatever was read before.
+  claim (result.random > result.tick) == (random_offset(@seed, now / @tick, @tick) < now % @tick)
+  claim @tick == old @tick and @seed == old @seed
+
   if not @period_start <= now < @period_start + @tick {
     period = now / @tick
     @period_start = period * @tick
@@ -46,6 +51,21 @@ pub fn Clocks.read(edit self, now: Nanos) -> Tally {
 
   sampled_early = if @random_sample < now { @tick } else { 0 }
   Tally { exact: now, tick: @period_start, random: @period_start + sampled_early }
+}
+
+// No clock runs backward, and none charges anything while time stands still. This is only here to
+// be proved, since a claim can't call `read` itself.
+pub fn never_run_backward(start: Clocks, earlier: Nanos, later: Nanos) -> Bool {
+  require earlier <= later
+  claim result
+
+  var clocks = copy start
+  first = clocks.read(earlier)
+  second = clocks.read(later)
+  first.exact <= second.exact
+    and first.tick <= second.tick
+    and first.random <= second.random
+    and (earlier < later or first == second)
 }
 
 // Each period has a generator of its own, so any number of periods can be skipped at no cost.
