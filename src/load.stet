@@ -15,12 +15,28 @@ type Level = Int where it >= 0
 const decay_rates: [Fraction; 3] = [3_951_560_672, 4_223_977_731, 4_271_172_524]
 
 pub type LoadAverages { levels: [Level; 3] = [0; 3], next_sample: Int = sample_period }
+  claim @next_sample >= sample_period and @next_sample % sample_period == 0
 
 pub fn LoadAverages.new() -> LoadAverages { LoadAverages {} }
 
 // Takes all of the samples that are due by `now`. The count has been `runnable` since the last
 // call.
 pub fn LoadAverages.advance(edit self, now: Nanos, runnable: Size) {
+  // Each sample is taken once, and counts toward each average.
+  claim @samples_taken() == max((old self).samples_taken(), now / sample_period)
+  claim every i in 0..3 {
+    due = @samples_taken() - (old self).samples_taken()
+    if due == 0 {
+      @levels[i] == (old @levels)[i]
+    } else {
+      @levels[i] == catch_up((old @levels)[i], runnable, decay_rates[i], u64(due))
+    }
+  }
+
+  // However many are due, each average catches up in one go.
+  claim catch_up.calls.size <= 3
+  claim never uses scale except [catch_up]
+
   if now < @next_sample { return }
 
   samples = (now - @next_sample) / sample_period + 1
@@ -29,6 +45,8 @@ pub fn LoadAverages.advance(edit self, now: Nanos, runnable: Size) {
     @levels[i] = catch_up(@levels[i], runnable, rate, u64(samples))
   }
 }
+
+spec fn LoadAverages.samples_taken(self) -> Int { @next_sample / sample_period - 1 }
 
 // Returns the three averages, to two decimal places.
 pub fn LoadAverages.figures(self) -> List<Text> {
@@ -44,6 +62,9 @@ fn catch_up(level: Level, runnable: Size, rate: Fraction, samples: u64) -> Level
   // An average never overshoots the count or moves away from it. So it can't rise while idle.
   claim min(level, runnable * one) <= result <= max(level, runnable * one)
 
+  // It multiplies at most twice for each bit of the number of samples, and once more.
+  claim scale.calls.size <= 2 * samples.bit_width() + 1
+
   target = runnable * one
   if level >= target {
     target + scale(level - target, power(rate, samples))
@@ -54,6 +75,8 @@ fn catch_up(level: Level, runnable: Size, rate: Fraction, samples: u64) -> Level
 
 // Squares and multiplies, with one round for each bit of the exponent.
 fn power(base: Fraction, exponent: u64) -> Fraction {
+  claim scale.calls.size <= 2 * exponent.bit_width()
+
   var product: Fraction = one, square = base
   for bit in 0..exponent.bit_width() {
     if (exponent >> bit) & 1 == 1 { product = scale(product, square) }

@@ -55,3 +55,13 @@ test "catching up takes logarithmic time" {
   expect catch_up(7 * one, 0, one, u64.max_value()) == 7 * one
   expect catch_up(7 * one, 0, decay_rates[2], 1 << 63) == 0
 }
+
+// A century is only 630 million samples, so a linear way that takes them in batches can finish one.
+// It can't finish 20,000.
+test "advancing over a century takes next to no time" {
+  for runnable in 0..20_000 {
+    var load = LoadAverages.new()
+    load.advance(nanos.longest, runnable)
+    expect load.levels == [runnable * one; 3]
+  }
+}
