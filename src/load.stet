@@ -4,15 +4,20 @@ import ./nanos { Nanos }
 
 const sample_period = 5 * nanos.second
 
-// Numbers here have 32 bits after the point. With Linux's 11, catching up in one go would round
+// An average has 32 bits after the point. With Linux's 11, catching up in one go would round
 // visibly differently from taking each sample in turn.
 const one = 1 << 32
 
-type Fraction = Int where 0 <= it <= one
+// A fraction has 62, because its rounding errors are multiplied by the number of tasks.
+const whole = 1 << 62
+
 type Level = Int where it >= 0
+type Fraction = Int where 0 <= it <= whole
 
 // How much of each average is left after a sample: e^(-5/60), e^(-5/300) and e^(-5/900).
-const decay_rates: [Fraction; 3] = [3_951_560_672, 4_223_977_731, 4_271_172_524]
+const decay_rates: [Fraction; 3] = [
+  4_242_955_963_278_260_529, 4_535_461_553_111_609_846, 4_586_136_576_931_607_652,
+]
 
 pub type LoadAverages { levels: [Level; 3] = [0; 3], next_sample: Int = sample_period }
   claim @next_sample >= sample_period and @next_sample % sample_period == 0
@@ -77,7 +82,7 @@ fn catch_up(level: Level, runnable: Size, rate: Fraction, samples: u64) -> Level
 fn power(base: Fraction, exponent: u64) -> Fraction {
   claim scale.calls.size <= 2 * exponent.bit_width()
 
-  var product: Fraction = one, square = base
+  var product: Fraction = whole, square = base
   for bit in 0..exponent.bit_width() {
     if (exponent >> bit) & 1 == 1 { product = scale(product, square) }
     square = scale(square, square)
@@ -90,5 +95,5 @@ fn power(base: Fraction, exponent: u64) -> Fraction {
 fn scale(amount: Level, fraction: Fraction) -> Level {
   claim result <= amount
 
-  Int((i128(amount) * fraction + one / 2) / one)
+  Int((i128(amount) * fraction + whole / 2) / whole)
 }

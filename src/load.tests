@@ -44,15 +44,22 @@ test "catching up matches a sample every five seconds, in floats" (stretches: [S
 }
 
 test "each decay rate is the nearest to its exponential" {
-  for i, window in [60.0, 300.0, 900.0] {
-    expect F64(decay_rates[i]) == (F64(-5.0 / window).exp() * F64(one)).round()
+  for i, window in [60, 300, 900] {
+    // A float has too few bits, so this adds up the Taylor series with 40 to spare.
+    var term = i128(whole) << 40, sum = term
+    for n in 1..=30 {
+      term = -term * 5 / (window * n)
+      sum += term
+    }
+
+    expect decay_rates[i] == (sum + (1 << 39)) >> 40
   }
 }
 
 // Taking these samples one at a time would never finish. At a rate of one, nothing decays, so
 // stopping once the gap has gone wouldn't help either.
 test "catching up takes logarithmic time" {
-  expect catch_up(7 * one, 0, one, u64.max_value()) == 7 * one
+  expect catch_up(7 * one, 0, whole, u64.max_value()) == 7 * one
   expect catch_up(7 * one, 0, decay_rates[2], 1 << 63) == 0
 }
 
@@ -63,5 +70,22 @@ test "advancing over a century takes next to no time" {
     var load = LoadAverages.new()
     load.advance(nanos.longest, runnable)
     expect load.levels == [runnable * one; 3]
+  }
+}
+
+test "with a million tasks, catching up is within a millionth of taking each sample" {
+  (before, after) = each((1_000_000, 0), (0, 1_000_000))
+  var start = LoadAverages.new()
+  start.advance(86_400 * nanos.second, before)
+
+  var in_turn = copy start
+  for sample in 1..=2000 {
+    now = (86_400 + 5 * sample) * nanos.second
+    in_turn.advance(now, after)
+    var at_once = copy start
+    at_once.advance(now, after)
+    for i in 0..3 {
+      expect (at_once.levels[i] - in_turn.levels[i]).abs() < one / 1_000_000
+    }
   }
 }
