@@ -2,6 +2,8 @@
 // sampled every five seconds.
 import ./nanos { Nanos }
 
+part proofs/load
+
 const sample_period = 5 * nanos.second
 
 // An average has 32 bits after the point. With Linux's 11, catching up in one go would round
@@ -67,23 +69,48 @@ fn catch_up(level: Level, runnable: Size, rate: Fraction, samples: u64) -> Level
   // An average never overshoots the count or moves away from it. So it can't rise while idle.
   claim min(level, runnable * one) <= result <= max(level, runnable * one)
 
+  // It gives what taking each sample in turn would, with no rounding, to within half of a level's
+  // last bit, and 2^-63 of the gap for each sample.
+  claim {
+    denominator = Int(whole).power(samples)
+    error = result * denominator - after_each_sample(level, runnable * one, rate, samples)
+    2 * whole * error.abs() <= (whole + (level - runnable * one).abs() * samples) * denominator
+  }
+
   // It multiplies at most twice for each bit of the number of samples, and once more.
   claim scale.calls.size <= 2 * samples.bit_width() + 1
 
   target = runnable * one
-  if level >= target {
-    target + scale(level - target, power(rate, samples))
-  } else {
-    target - scale(target - level, power(rate, samples))
-  }
+  kept = power(rate, samples)
+  gap = (level - target).abs()
+  gap_left = scale(gap, kept)
+  proof gap_shrinks_by_power(level, target, rate, samples)
+  proof scaled_gap_is_near(gap, kept, gap_left, rate, samples)
+  if level >= target { target + gap_left } else { target - gap_left }
+}
+
+// The definition of a load average: each sample keeps `rate` of it, and takes the rest from the
+// count. Nothing is rounded, so the result is a numerator over whole^samples.
+spec fn after_each_sample(level: Int, count: Int, rate: Int, samples: Int) -> Int {
+  if samples <= 0 { return level }
+  after_each_sample(level, count, rate, samples - 1) * rate
+    + count * (whole - rate) * Int(whole).power(samples - 1)
 }
 
 // Squares and multiplies, with one round for each bit of the exponent.
 fn power(base: Fraction, exponent: u64) -> Fraction {
   claim scale.calls.size <= 2 * exponent.bit_width()
+  claim is_near_power(result, base, exponent, exponent)
 
   var product: Fraction = whole, square = base
   for bit in 0..exponent.bit_width() {
+    invariant is_near_power(square, base, 1 << bit, (1 << bit) - 1)
+    invariant is_near_power(product, base, exponent % (1 << bit), exponent % (1 << bit))
+
+    proof next_bit(exponent, bit)
+    proof errors_add(product, square, base, exponent % (1 << bit), 1 << bit, exponent % (1 << bit))
+    proof errors_add(square, square, base, 1 << bit, 1 << bit, (1 << bit) - 1)
+
     if (exponent >> bit) & 1 == 1 { product = scale(product, square) }
     square = scale(square, square)
   }
@@ -94,6 +121,7 @@ fn power(base: Fraction, exponent: u64) -> Fraction {
 // Rounds to the nearest.
 fn scale(amount: Level, fraction: Fraction) -> Level {
   claim result <= amount
+  claim is_rounded_product(result, amount, fraction)
 
   Int((i128(amount) * fraction + whole / 2) / whole)
 }
