@@ -30,6 +30,11 @@ fn Nest.run(edit self, elapsed: Nanos) {
   claim @frames.sum(frame => frame.left) == (old @frames).sum(frame => frame.left) - elapsed
   claim @frames.size >= old @frames.size - 1
   claim every i in 0..old @frames.size - 1 { @frames[i] == (old @frames)[i] }
+  claim @frames.size <= old @frames.size
+  claim every id: Size {
+    is_innermost = (old @frames)[old @frames.size - 1].interrupt == id
+    @work_left(id) == (old self).work_left(id) - if is_innermost { elapsed } else { 0 }
+  }
 
   innermost = @frames.size - 1
   if elapsed == @frames[innermost].left {
@@ -37,6 +42,10 @@ fn Nest.run(edit self, elapsed: Nanos) {
   } else {
     @frames[innermost].left -= elapsed
   }
+}
+
+spec fn Nest.work_left(self, id: Int) -> Int {
+  @frames.sum(frame => if frame.interrupt == id { frame.left } else { 0 })
 }
 
 pub type Controller {
@@ -48,6 +57,16 @@ pub type Controller {
   // takes no memory.
   backlog: List<Int>,
   waiting: RunQueue,
+}
+  claim @backlog.size == @interrupts.size
+
+// The handlers that have begun and not yet returned, from the outermost to the innermost.
+pub spec fn Controller.nested(self) -> [Frame] { @nest.frames }
+
+// The processor time that an interrupt's raises still need, whether they've begun or are waiting.
+pub spec fn Controller.owed(self, id: Int) -> Int {
+  if not 0 <= id < @backlog.size { return @nest.work_left(id) }
+  @nest.work_left(id) + @backlog[id] * @interrupts[id].cost
 }
 
 pub fn Controller.new(interrupts: [Interrupt]) -> Controller {
@@ -63,6 +82,8 @@ pub fn Controller.new(interrupts: [Interrupt]) -> Controller {
 pub fn Controller.next_raise(self, limit: Int) -> Int { @timers.next_time(limit) }
 
 pub fn Controller.raise_due(edit self, now: Nanos) {
+  claim @nested() == (old self).nested()
+
   while @timers.pop_due(now) is some(id) {
     interrupt = @interrupts[id]
     if @backlog[id] == 0 { @waiting.add(id, interrupt.priority) }
@@ -71,17 +92,21 @@ pub fn Controller.raise_due(edit self, now: Nanos) {
   }
 }
 
-// Enters the most urgent waiting handler if it may, and returns the innermost handler, if any.
-pub fn Controller.dispatch(edit self) -> Frame? {
+// Enters the most urgent waiting handler if it may.
+pub fn Controller.dispatch(edit self) {
+  // A new handler goes inside the others, and entering it neither adds work nor loses any.
+  claim (old self).nested().is_prefix_of(@nested())
+  claim every id: Size { @owed(id) == (old self).owed(id) }
+
   if @waiting.top_priority() is some(priority) and @nest.admits(priority) {
     id = @waiting.remove_first()
     @backlog[id] -= 1
     if @backlog[id] > 0 { @waiting.add(id, priority) }
     @nest.enter(Frame { interrupt: id, priority, left: @interrupts[id].cost })
   }
-
-  @nest.frames.last()
 }
 
-// Records that the handler which `dispatch` returned ran for `elapsed`.
+pub fn Controller.innermost(self) -> Frame? { @nest.frames.last() }
+
+// Records that the innermost handler ran for `elapsed`.
 pub fn Controller.run(edit self, elapsed: Nanos) { @nest.run(elapsed) }

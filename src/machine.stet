@@ -33,24 +33,53 @@ pub fn run<E>(scenario: Scenario, on_span: fn(Span) fails E) {
       next_tick += scenario.tick
     }
 
-    runnable = scheduler.runnable()
-    handler = controller.dispatch()
-    work = if handler is none { scheduler.dispatch() } else { none }
-    var end = controller.next_raise(scheduler.next_wakeup(scenario.duration))
-    if scheduler.needs_tick() { end = min(end, next_tick) }
-
-    var owner = Owner.idle
-    if handler is some(innermost) {
-      owner = :handler(innermost.interrupt)
-      end = min(end, now + innermost.left)
-      controller.run(end - now)
-    } else if work is some(doing) {
-      owner = if doing.in_kernel { :system(doing.task) } else { :user(doing.task) }
-      end = min(end, now + doing.left)
-      scheduler.run(doing.task, end - now, end)
-    }
-
-    on_span(Span { owner, end, runnable })
-    now = end
+    controller.dispatch()
+    span = run_span(edit controller, edit scheduler, now, next_tick, scenario.duration)
+    on_span(span)
+    now = span.end
   }
+}
+
+// Gives the processor to the innermost handler, or else to a task, from `start` to the next event.
+fn run_span(
+  edit controller: Controller,
+  edit scheduler: Scheduler,
+  start: Nanos,
+  next_tick: Int,
+  duration: Nanos,
+) -> Span {
+  claim result.end <= duration
+  claim if (old controller).nested().last() is some(innermost) {
+    result.owner == :handler(innermost.interrupt)
+  } else {
+    result.owner is not :handler(_)
+  }
+
+  // An interrupt owns just as much time as comes off its work, so none is paid for twice.
+  claim every id: Size {
+    owned = if result.owner == :handler(id) { result.end - start } else { 0 }
+    controller.owed(id) == (old controller).owed(id) - owned
+  }
+
+  // No task gets anything done while a handler has the processor.
+  claim if result.owner is :handler(_) { identical(scheduler, old scheduler) }
+
+  runnable = scheduler.runnable()
+  handler = controller.innermost()
+  work = if handler is none { scheduler.dispatch() } else { none }
+  var end = controller.next_raise(scheduler.next_wakeup(duration))
+  if scheduler.needs_tick() { end = min(end, next_tick) }
+
+  var owner = Owner.idle
+  if handler is some(innermost) {
+    owner = :handler(innermost.interrupt)
+    end = min(end, start + innermost.left)
+    controller.run(end - start)
+  } else if work is some(doing) {
+    owner = if doing.in_kernel { :system(doing.task) } else { :user(doing.task) }
+    end = min(end, start + doing.left)
+    scheduler.run(doing.task, end - start, end)
+  }
+
+  Span { owner, end, runnable }
 }
