@@ -3,7 +3,7 @@ import ./adjust { Adjusted, Sampled }
 import ./clocks { Clocks, Tally }
 import ./ledger { Ledger, TaskTally }
 import ./load { LoadAverages }
-import ./machine { Owner, Span }
+import ./machine { Machine, Owner }
 import ./nanos { Length, Nanos }
 import ./scenario { Scenario }
 
@@ -52,12 +52,23 @@ pub fn run_and_watch<E>(
   interval: Length,
   on_reading: fn(Snapshot) fails E,
 ) -> Accounts {
-  claim if succeeds { result.is_settled() }
+  claim if succeeds { result.is_settled() and result.now() == scenario.duration }
+
+  // Each charge is for part of the span that the machine has just run, and goes to its owner.
+  claim before Ledger.charge(ledger, owner, now) {
+    last Machine.next_span returned some(span)
+      and owner == span.owner
+      and span.start <= ledger.total.exact < now.exact <= span.end
+  }
 
   var accounts = Accounts.new(scenario), clocks = Clocks.new(scenario.tick, seed)
-  var next_reading: Int = interval
-  machine.run(scenario, span => {
+  var processor = Machine.new(scenario), next_reading: Int = interval
+  while processor.next_span() is some(span) {
+    invariant accounts.now() == processor.now and processor.duration == scenario.duration
+
     while accounts.now() < span.end {
+      invariant span.start <= accounts.now() <= span.end
+
       // Readings that would find nothing new are skipped, so that an idle stretch costs nothing.
       needs_reading = span.owner.task() is not none or not accounts.unread.is_empty()
       if next_reading <= accounts.now() { next_reading = (accounts.now() + 1).round_up(interval) }
@@ -66,14 +77,14 @@ pub fn run_and_watch<E>(
       accounts.load.advance(end, span.runnable)
       if end == next_reading { accounts.take_reading(on_reading) }
     }
-  })
+  }
 
   accounts.take_reading(on_reading)
   accounts
 }
 
 pub fn run(scenario: Scenario, seed: Int, interval: Length) -> Accounts {
-  claim result.is_settled()
+  claim result.is_settled() and result.now() == scenario.duration
 
   run_and_watch(scenario, seed, interval, _ => {})
 }
@@ -93,14 +104,14 @@ fn Accounts.new(scenario: Scenario) -> Accounts {
 pub fn Accounts.now(self) -> Nanos { @ledger.total.exact }
 
 fn Accounts.charge(edit self, owner: Owner, now: Tally) {
-  claim @readings == old @readings
+  claim @readings == old @readings and @ledger.total == now
 
   if owner.task() is some(id) and @readings[id].is_current(@ledger.tasks[id]) { @unread.push(id) }
   @ledger.charge(owner, now)
 }
 
 fn Accounts.take_reading<E>(edit self, on_reading: fn(Snapshot) fails E) {
-  claim @is_settled()
+  claim @is_settled() and @ledger == old @ledger
   claim every id in 0..@readings.size { has_not_fallen((old @readings)[id], @readings[id]) }
 
   for id in @unread { @readings[id].update(@ledger.tasks[id]) }

@@ -83,6 +83,7 @@ pub fn Controller.next_raise(self, limit: Int) -> Int { @timers.next_time(limit)
 
 pub fn Controller.raise_due(edit self, now: Nanos) {
   claim @nested() == (old self).nested()
+  claim every limit: Int { limit <= now or @next_raise(limit) > now }
 
   while @timers.pop_due(now) is some(id) {
     interrupt = @interrupts[id]
@@ -97,6 +98,7 @@ pub fn Controller.dispatch(edit self) {
   // A new handler goes inside the others, and entering it neither adds work nor loses any.
   claim (old self).nested().is_prefix_of(@nested())
   claim every id: Size { @owed(id) == (old self).owed(id) }
+  claim identical(@timers, old @timers)
 
   if @waiting.top_priority() is some(priority) and @nest.admits(priority) {
     id = @waiting.remove_first()

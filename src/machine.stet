@@ -1,7 +1,7 @@
 // One simulated processor. Time jumps from each event to the next, so a tick costs nothing unless
 // it ends a task's turn, and an idle stretch of any length is a single span.
 import ./interrupts { Controller }
-import ./nanos { Nanos }
+import ./nanos { Length, Nanos }
 import ./scenario { Scenario }
 import ./scheduler { Scheduler }
 
@@ -15,40 +15,74 @@ pub fn Owner.task(self) -> Size? {
   }
 }
 
-// A stretch of time in which nothing changes. It starts where the one before it ended.
-pub data Span { owner: Owner, end: Nanos, runnable: Size }
+// A stretch of time in which nothing changes.
+pub data Span { owner: Owner, start: Nanos, end: Nanos, runnable: Size }
 
-// Calls `on_span` with each span of the run, in order.
-pub fn run<E>(scenario: Scenario, on_span: fn(Span) fails E) {
-  var scheduler = Scheduler.new(scenario.tasks), controller = Controller.new(scenario.interrupts)
-  var now: Nanos = 0, next_tick: Int = scenario.tick
-  while now < scenario.duration {
-    controller.raise_due(now)
+pub type Machine {
+  pub readonly now: Nanos,
+  pub readonly duration: Length,
+  tick: Length,
+  next_tick: Int,
+  scheduler: Scheduler,
+  controller: Controller,
+}
+  claim @now <= @duration
 
-    // Wakeups come first, so a task that wakes on a tick gets ahead of the one whose turn it ends.
-    scheduler.wake(now)
-    if next_tick < now { next_tick = now.round_up(scenario.tick) }
-    if next_tick == now {
-      scheduler.tick()
-      next_tick += scenario.tick
-    }
+pub fn Machine.new(scenario: Scenario) -> Machine {
+  claim result.now == 0 and result.duration == scenario.duration
 
-    controller.dispatch()
-    span = run_span(edit controller, edit scheduler, now, next_tick, scenario.duration)
-    on_span(span)
-    now = span.end
+  Machine {
+    now: 0,
+    duration: scenario.duration,
+    tick: scenario.tick,
+    next_tick: scenario.tick,
+    scheduler: Scheduler.new(scenario.tasks),
+    controller: Controller.new(scenario.interrupts),
   }
 }
 
+// Simulates up to the next event, or returns none once the run is over. Without `inline` here and
+// on run_span, a busy run takes about a tenth longer.
+pub inline fn Machine.next_span(edit self) -> Span? {
+  // The spans cover the whole run, with no gap and no overlap.
+  claim @duration == old @duration
+  claim if result is some(span) {
+    span.start == old @now and span.start <= span.end and span.end == @now
+  } else {
+    @now == old @now and @now == @duration
+  }
+
+  claim if result is some(span) { last run_span returned ran and ran == span }
+
+  if @now == @duration { return none }
+  @controller.raise_due(@now)
+
+  // Wakeups come first, so a task that wakes on a tick gets ahead of the one whose turn it ends.
+  @scheduler.wake(@now)
+  if @next_tick < @now { @next_tick = @now.round_up(@tick) }
+  if @next_tick == @now {
+    @scheduler.tick()
+    @next_tick += @tick
+  }
+
+  @controller.dispatch()
+  span = run_span(edit @controller, edit @scheduler, @now, @next_tick, @duration)
+  @now = span.end
+  span
+}
+
 // Gives the processor to the innermost handler, or else to a task, from `start` to the next event.
-fn run_span(
+inline fn run_span(
   edit controller: Controller,
   edit scheduler: Scheduler,
   start: Nanos,
   next_tick: Int,
   duration: Nanos,
 ) -> Span {
-  claim result.end <= duration
+  proved require start < duration and start < next_tick
+  proved require controller.next_raise(duration) > start and scheduler.next_wakeup(duration) > start
+
+  claim result.start == start and start <= result.end <= duration
   claim if (old controller).nested().last() is some(innermost) {
     result.owner == :handler(innermost.interrupt)
   } else {
@@ -81,5 +115,5 @@ fn run_span(
     scheduler.run(doing.task, end - start, end)
   }
 
-  Span { owner, end, runnable }
+  Span { owner, start, end, runnable }
 }

@@ -1,12 +1,18 @@
 import ./model
 import ./scenario as scenario_file
 
+fn spans_of(scenario: Scenario) -> List<Span> {
+  var processor = Machine.new(scenario), spans = List<Span>()
+  while processor.next_span() is some(span) { spans.push(span) }
+  spans
+}
+
 // Draws a run with a letter for each nanosecond: the owner's initial, in capitals if it's a task in
 // the kernel, or a dot for idle.
 fn draw(lines: [Str]) -> Text {
   scenario = scenario_file.parse(lines.join("\n"))
   var picture = ""
-  run(scenario, span => {
+  for span in spans_of(scenario) {
     letter: Text = match span.owner {
       :idle => "."
       :user(task) => scenario.tasks[task].name
@@ -15,7 +21,7 @@ fn draw(lines: [Str]) -> Text {
     }
 
     picture.add(letter.repeat(span.end - picture.size))
-  })
+  }
 
   picture
 }
@@ -52,9 +58,8 @@ test "a task that wakes on the tick is gone by the next one" {
 }
 
 test "a century of idle ticks is one span" {
-  var spans = List<Span>()
-  run(Scenario { duration: nanos.longest, tick: 1 }, span => spans.push(span))
-  expect spans == [Span { owner: :idle, end: nanos.longest, runnable: 0 }]
+  expect spans_of(Scenario { duration: nanos.longest, tick: 1 })
+    == [Span { owner: :idle, start: 0, end: nanos.longest, runnable: 0 }]
 }
 
 test "an interrupt delays a task of any priority" {
@@ -94,10 +99,10 @@ test "no raise is lost in a storm" {
 test "jumping between events matches the model at every nanosecond" {
   scenario = model.small_scenario(each(0..1000))
   var instants = List<model.Instant>()
-  run(scenario, span => {
+  for span in spans_of(scenario) {
     expect span.end > instants.size
     instants.grow_to(span.end, model.Instant { owner: span.owner, runnable: span.runnable })
-  })
+  }
 
   expect instants == model.timeline(scenario)
 }

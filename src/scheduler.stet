@@ -30,6 +30,8 @@ pub fn Scheduler.runnable(self) -> Size { @ready.size }
 pub fn Scheduler.next_wakeup(self, limit: Int) -> Int { @sleepers.next_time(limit) }
 
 pub fn Scheduler.wake(edit self, now: Nanos) {
+  claim every limit: Int { limit <= now or @next_wakeup(limit) > now }
+
   while @sleepers.pop_due(now) is some(id) {
     if @take_step(id, now) { @ready.add(id, @tasks[id].priority) }
   }
