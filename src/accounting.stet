@@ -23,18 +23,19 @@ pub type Accounts {
 }
   claim @readings.size == @ledger.tasks.size
   claim every id in 0..@readings.size {
-    @unread.has(id) or adds_up(@readings[id], @ledger.tasks[id])
+    @unread.has(id) or adds_up(@readings[id], exact_time(@ledger.tasks[id]))
   }
 
-spec fn adds_up(reading: Reading, task: TaskTally) -> Bool {
-  exact = task.user.exact + task.system.exact
+spec fn exact_time(task: TaskTally) -> Int { task.user.exact + task.system.exact }
+
+spec fn adds_up(reading: Reading, exact: Int) -> Bool {
   reading.tick.user + reading.tick.system == exact
     and reading.random.user + reading.random.system == exact
 }
 
 spec fn Accounts.is_settled(self) -> Bool {
   @readings.size == @ledger.tasks.size
-    and every id in 0..@readings.size { adds_up(@readings[id], @ledger.tasks[id]) }
+    and every id in 0..@readings.size { adds_up(@readings[id], exact_time(@ledger.tasks[id])) }
 }
 
 spec fn has_not_fallen(before: Reading, after: Reading) -> Bool {
@@ -42,6 +43,13 @@ spec fn has_not_fallen(before: Reading, after: Reading) -> Bool {
     and after.tick.system >= before.tick.system
     and after.random.user >= before.random.user
     and after.random.system >= before.random.system
+}
+
+// Whether no snapshot so far is ahead of its task's reading.
+spec fn are_snapshots_behind(readings: [Reading]) -> Bool {
+  every publish(earlier, _) returned _ {
+    earlier.task < readings.size and has_not_fallen(earlier.reading, readings[earlier.task])
+  }
 }
 
 // Adjusted times depend on when they're read. This reads them at each multiple of `interval`, as
@@ -61,13 +69,22 @@ pub fn run_and_watch<E>(
       and span.start <= ledger.total.exact < now.exact <= span.end
   }
 
+  // A snapshot's times add up, and none is below the same task's in any earlier snapshot.
+  claim before publish(snapshot, _) {
+    adds_up(snapshot.reading, snapshot.exact) and every publish(earlier, _) returned _ {
+      earlier.task != snapshot.task or has_not_fallen(earlier.reading, snapshot.reading)
+    }
+  }
+
   var accounts = Accounts.new(scenario), clocks = Clocks.new(scenario.tick, seed)
   var processor = Machine.new(scenario), next_reading: Int = interval
   while processor.next_span() is some(span) {
     invariant accounts.now() == processor.now and processor.duration == scenario.duration
+    invariant are_snapshots_behind(accounts.readings)
 
     while accounts.now() < span.end {
       invariant span.start <= accounts.now() <= span.end
+      invariant are_snapshots_behind(accounts.readings)
 
       // Readings that would find nothing new are skipped, so that an idle stretch costs nothing.
       needs_reading = span.owner.task() is not none or not accounts.unread.is_empty()
@@ -114,28 +131,80 @@ fn Accounts.take_reading<E>(edit self, on_reading: fn(Snapshot) fails E) {
   claim @is_settled() and @ledger == old @ledger
   claim every id in 0..@readings.size { has_not_fallen((old @readings)[id], @readings[id]) }
 
-  for id in @unread { @readings[id].update(@ledger.tasks[id]) }
+  claim before publish(snapshot, _) {
+    adds_up(snapshot.reading, snapshot.exact)
+      and snapshot.task < (old @readings).size
+      and has_not_fallen((old @readings)[snapshot.task], snapshot.reading)
+      and every publish(earlier, _) returned _ {
+        earlier.task != snapshot.task or earlier.reading == snapshot.reading
+      }
+  }
+
+  // No reading changes without a snapshot.
+  claim if succeeds {
+    every id in 0..@readings.size {
+      @readings[id] == (old @readings)[id]
+        or any publish(snapshot, _) returned _ { snapshot.task == id }
+    }
+  }
+
+  // Each snapshot has the present time, its task's exact time, and the reading that's kept for it.
+  claim every publish(snapshot, _) returned _ {
+    snapshot.time == @ledger.total.exact
+      and snapshot.task < @readings.size
+      and snapshot.exact == exact_time(@ledger.tasks[snapshot.task])
+      and snapshot.reading == @readings[snapshot.task]
+      and snapshot.load == @load
+  }
 
   @unread.sort()
-  for task in @unread {
+  for done, id in @unread {
+    invariant @readings.size == (old @readings).size
+    invariant every other in 0..@readings.size {
+      has_not_fallen((old @readings)[other], @readings[other])
+    }
+
+    invariant every other in 0..@readings.size {
+      if @unread[..done].has(other) {
+        adds_up(@readings[other], exact_time(@ledger.tasks[other]))
+      } else {
+        @readings[other] == (old @readings)[other]
+      }
+    }
+
+    @readings[id].update(@ledger.tasks[id])
+  }
+
+  for done, task in @unread {
+    invariant every id in @unread[..done] {
+      any publish(snapshot, _) returned _ { snapshot.task == id }
+    }
+
     exact = @ledger.tasks[task].total().exact
-    on_reading(Snapshot {
+    snapshot = Snapshot {
       time: @ledger.total.exact,
       task,
       exact,
       reading: @readings[task],
       load: @load,
-    })
+    }
+
+    publish(snapshot, on_reading)
   }
 
   @unread.clear()
 }
+
+// A claim can't name a callback, so every call of `on_reading` has to go through here.
+fn publish<E>(snapshot: Snapshot, on_reading: fn(Snapshot) fails E) { on_reading(snapshot) }
 
 fn Reading.is_current(self, task: TaskTally) -> Bool {
   @tick.total() == task.user.exact + task.system.exact
 }
 
 fn Reading.update(edit self, task: TaskTally) {
+  claim has_not_fallen(old self, self) and adds_up(self, exact_time(task))
+
   TaskTally { user, system } = task
   exact = user.exact + system.exact
   @tick.update(Sampled { user: u64(user.tick), system: u64(system.tick) }, exact)
