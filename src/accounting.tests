@@ -1,23 +1,7 @@
-import random
 import ./clocks { Tally }
-import ./machine { Owner }
 import ./model
 import ./nanos
 import ./scenario as scenario_file
-
-// Returns what `owner` has been charged by the end of `instants`, by looking at each nanosecond.
-fn model_tally(instants: [model.Instant], owner: Owner, tick: Int, seed: Int) -> Tally {
-  var tally = Tally {}
-  for now, instant in instants {
-    if instant.owner != owner { continue }
-    var generator = random.stream(seed, now / tick)
-    tally.exact += 1
-    if (now + 1) % tick == 0 { tally.tick += tick }
-    if now % tick == generator.below(tick) { tally.random += tick }
-  }
-
-  tally
-}
 
 test "every account matches the model" {
   seed = each(0..300)
@@ -26,57 +10,27 @@ test "every account matches the model" {
   ledger = run(scenario, seed, 7).ledger
 
   expect ledger.total.exact == scenario.duration
-  expect ledger.idle == model_tally(instants, :idle, scenario.tick, seed)
+  expect ledger.idle == model.tally(instants, :idle, scenario.tick, seed)
   for id, task in ledger.tasks {
-    expect task.user == model_tally(instants, :user(id), scenario.tick, seed)
-    expect task.system == model_tally(instants, :system(id), scenario.tick, seed)
+    expect task.user == model.tally(instants, :user(id), scenario.tick, seed)
+    expect task.system == model.tally(instants, :system(id), scenario.tick, seed)
   }
 
   for id, handler in ledger.handlers {
-    expect handler == model_tally(instants, :handler(id), scenario.tick, seed)
-  }
-}
-
-// Linux's steps, on a pair of user and system times.
-fn model_adjust(
-  previous: (Int, Int),
-  sampled_user: Int,
-  sampled_system: Int,
-  exact: Int,
-) -> (Int, Int) {
-  var system = if sampled_system == 0 {
-    0
-  } else {
-    exact * sampled_system / (sampled_user + sampled_system)
-  }
-
-  if system < previous.1 { system = previous.1 }
-  if exact - system < previous.0 {
-    (previous.0, exact - previous.0)
-  } else {
-    (exact - system, system)
+    expect handler == model.tally(instants, :handler(id), scenario.tick, seed)
   }
 }
 
 test "adjusted times match a model that reads every task at every interval" {
   seed = each(0..300)
   scenario = model.small_scenario(seed)
-  instants = model.timeline(scenario)
   interval = 1 + seed % 20
+  readings = model.readings(scenario, seed, interval)
 
   for id, reading in run(scenario, seed, interval).readings {
-    var tick = (0, 0), random_times = (0, 0)
-    for now in 1..=scenario.duration {
-      if now % interval != 0 and now != scenario.duration { continue }
-      user = model_tally(instants[..now], :user(id), scenario.tick, seed)
-      system = model_tally(instants[..now], :system(id), scenario.tick, seed)
-      tick = model_adjust(tick, user.tick, system.tick, user.exact + system.exact)
-      random_times =
-        model_adjust(random_times, user.random, system.random, user.exact + system.exact)
-    }
-
-    expect (reading.tick.user, reading.tick.system) == tick
-    expect (reading.random.user, reading.random.system) == random_times
+    expected = readings.last_where(other => other.task == id) else panic("each is read at the end")
+    expect (reading.tick.user, reading.tick.system) == expected.tick
+    expect (reading.random.user, reading.random.system) == expected.random
   }
 }
 

@@ -1,5 +1,6 @@
 // These tests run the real main on a simulated machine.
 import server/scenarios { CommandResult, run_command, start_command }
+import ./model
 
 const dodge: [u8] = embed "../examples/dodge.txt"
 const dodge_report: [u8] = embed "../test/dodge.out"
@@ -55,6 +56,27 @@ test "the history skips readings that find nothing new, and ends with the run" w
   with_tool(() => {
     expect run_command("--history --interval 10s", input: input) == expected
   })
+}
+
+test "the history is the model's, line for line" with scenarios {
+  with_tool(
+    () => for seed in 0..100 {
+      input = model.small_scenario(seed)
+      interval = 1 + seed % 20
+      var expected =
+        "time task exact tick_user tick_system random_user random_system load1 load5 load15\n"
+      for reading in model.readings(input, seed, interval) {
+        if not reading.has_run { continue }
+        expected.add("{reading.time} task{reading.task} {reading.exact} ")
+        expected.add("{reading.tick.0} {reading.tick.1} {reading.random.0} {reading.random.1} ")
+        expected.add("0.00 0.00 0.00\n")
+      }
+
+      arguments = "--history --seed {seed} --interval {interval}ns"
+      expect run_command(arguments, input: model.file_of(input))
+        == CommandResult { stdout: expected.replace(" ", "\t") }
+    }
+  )
 }
 
 test "a nanosecond that's charged as a century" with scenarios {

@@ -1,6 +1,7 @@
-// A slow and plain version of the machine, which takes one nanosecond at a time, and small
-// scenarios to try it on.
+// A slow and plain version of the machine and its accounts, which takes one nanosecond at a time,
+// and small scenarios to try it on.
 import random
+import ./clocks { Tally }
 import ./machine { Owner }
 import ./scenario { Activity, Interrupt, Scenario, Step, Task }
 
@@ -36,6 +37,24 @@ pub fn small_scenario(seed: Int) -> Scenario {
   }
 
   scenario
+}
+
+// Writes a scenario as a user would.
+pub fn file_of(scenario: Scenario) -> Text {
+  var file = "duration {scenario.duration}ns\ntick {scenario.tick}ns\n"
+  for task in scenario.tasks {
+    file.add("task {task.name} from {task.from}ns until {task.until}ns priority {task.priority}")
+    if task.period is some(period) { file.add(" every {period}ns") }
+    for step in task.steps { file.add(" {step.activity.name} {step.length}ns") }
+    file.add("\n")
+  }
+
+  for irq in scenario.interrupts {
+    file.add("irq {irq.name} from {irq.from}ns until {irq.until}ns priority {irq.priority}")
+    file.add(" every {irq.period}ns cost {irq.cost}ns\n")
+  }
+
+  file
 }
 
 pub data Instant { owner: Owner, runnable: Size }
@@ -120,4 +139,71 @@ fn HandlerModel.step(edit self, interrupts: [Interrupt], now: Int) -> Owner? {
   }
 
   :handler(try @stack.pop())
+}
+
+// Returns what `owner` has been charged by the end of `instants`, by looking at each nanosecond.
+pub fn tally(instants: [Instant], owner: Owner, tick: Int, seed: Int) -> Tally {
+  var sum = Tally {}
+  for now, instant in instants {
+    if instant.owner != owner { continue }
+    var generator = random.stream(seed, now / tick)
+    sum.exact += 1
+    if (now + 1) % tick == 0 { sum.tick += tick }
+    if now % tick == generator.below(tick) { sum.random += tick }
+  }
+
+  sum
+}
+
+// `tick` and `random` are the adjusted user and system times.
+pub data Reading {
+  task: Size,
+  time: Int = 0,
+  exact: Int = 0,
+  tick: (Int, Int) = (0, 0),
+  random: (Int, Int) = (0, 0),
+  has_run: Bool = false,  // since the reading before
+}
+
+// Reads every task at every interval, and at the end.
+pub fn readings(scenario: Scenario, seed: Int, interval: Int) -> List<Reading> {
+  instants = timeline(scenario)
+  var latest = List.filled_by(scenario.tasks.size, task => Reading { task })
+  var all = List<Reading>()
+  for time in 1..=scenario.duration {
+    if time % interval != 0 and time != scenario.duration { continue }
+    for edit reading in latest {
+      user = tally(instants[..time], :user(reading.task), scenario.tick, seed)
+      system = tally(instants[..time], :system(reading.task), scenario.tick, seed)
+      exact = user.exact + system.exact
+      reading = Reading {
+        task: reading.task,
+        time,
+        exact,
+        tick: adjust(reading.tick, user.tick, system.tick, exact),
+        random: adjust(reading.random, user.random, system.random, exact),
+        has_run: exact > reading.exact,
+      }
+    }
+
+    all.extend(latest)
+  }
+
+  all
+}
+
+// Linux's steps, on a pair of user and system times.
+fn adjust(previous: (Int, Int), sampled_user: Int, sampled_system: Int, exact: Int) -> (Int, Int) {
+  var system = if sampled_system == 0 {
+    0
+  } else {
+    exact * sampled_system / (sampled_user + sampled_system)
+  }
+
+  if system < previous.1 { system = previous.1 }
+  if exact - system < previous.0 {
+    (previous.0, exact - previous.0)
+  } else {
+    (exact - system, system)
+  }
 }
