@@ -61,12 +61,29 @@ pub fn run_and_watch<E>(
   on_reading: fn(Snapshot) fails E,
 ) -> Accounts {
   claim if succeeds { result.is_settled() and result.now() == scenario.duration }
+  claim if succeeds { result.load.is_up_to(scenario.duration) }
 
   // Each charge is for part of the span that the machine has just run, and goes to its owner.
   claim before Ledger.charge(ledger, owner, now) {
     last Machine.next_span returned some(span)
       and owner == span.owner
       and span.start <= ledger.total.exact < now.exact <= span.end
+  }
+
+  // A span in which no task runs takes at most two charges, however long it is.
+  claim before Ledger.charge(ledger, _, now) {
+    last Machine.next_span returned some(span)
+      and (span.owner.task() is not none
+        or ledger.total.exact == span.start
+        or now.exact == span.end)
+  }
+
+  // The load advances only as far as a charge has just gone, with the count from the same span.
+  claim before LoadAverages.advance(_, now, runnable) {
+    last Machine.next_span returned some(span)
+      and runnable == span.runnable
+      and last Ledger.charge(_, _, charged) returned _
+      and now == charged.exact
   }
 
   // A snapshot's times add up, and none is below the same task's in any earlier snapshot.
@@ -80,11 +97,15 @@ pub fn run_and_watch<E>(
   var processor = Machine.new(scenario), next_reading: Int = interval
   while processor.next_span() is some(span) {
     invariant accounts.now() == processor.now and processor.duration == scenario.duration
-    invariant are_snapshots_behind(accounts.readings)
+    invariant are_snapshots_behind(accounts.readings) and accounts.load.is_up_to(accounts.now())
 
     while accounts.now() < span.end {
       invariant span.start <= accounts.now() <= span.end
-      invariant are_snapshots_behind(accounts.readings)
+      invariant span.owner.task() is not none
+        or accounts.now() == span.start
+        or accounts.now() == span.end
+        or accounts.unread.is_empty()
+      invariant are_snapshots_behind(accounts.readings) and accounts.load.is_up_to(accounts.now())
 
       // Readings that would find nothing new are skipped, so that an idle stretch costs nothing.
       needs_reading = span.owner.task() is not none or not accounts.unread.is_empty()
@@ -122,13 +143,15 @@ pub fn Accounts.now(self) -> Nanos { @ledger.total.exact }
 
 fn Accounts.charge(edit self, owner: Owner, now: Tally) {
   claim @readings == old @readings and @ledger.total == now
+  claim if owner.task() is none { @unread == old @unread }
 
   if owner.task() is some(id) and @readings[id].is_current(@ledger.tasks[id]) { @unread.push(id) }
   @ledger.charge(owner, now)
 }
 
 fn Accounts.take_reading<E>(edit self, on_reading: fn(Snapshot) fails E) {
-  claim @is_settled() and @ledger == old @ledger
+  claim @is_settled() and @ledger == old @ledger and @load == old @load
+  claim if succeeds { @unread.is_empty() }
   claim every id in 0..@readings.size { has_not_fallen((old @readings)[id], @readings[id]) }
 
   claim before publish(snapshot, _) {

@@ -120,6 +120,44 @@ test "stretching a run over decades stretches its accounts exactly" {
   for id, handler in short.handlers { expect long.handlers[id].exact == handler.exact * factor }
 }
 
+// Whether each figure is its average, rounded to two places.
+fn shows(load: LoadAverages, averages: [F64; 3]) -> Bool {
+  for i, figure in load.figures() {
+    shown = figure.to_float() else return false
+    if (shown - averages[i]).abs() > 0.005_001 { return false }
+  }
+
+  true
+}
+
+test "the load at each reading is what sampling the model every five seconds gives" {
+  seed = each(0..300)
+  scenario = model.small_scenario(seed)
+
+  // Each of the model's instants stands for a few seconds, which may hold no sample or several.
+  seconds = [1, 3, 5, 12][seed % 4]
+  var averages = [0.0; 3], by_second = [averages].list()
+  for instant in model.timeline(scenario) {
+    for _ in 0..seconds {
+      if by_second.size % 5 == 0 {
+        for i, window in [60.0, 300.0, 900.0] {
+          kept = F64(-5.0 / window).exp()
+          averages[i] = averages[i] * kept + F64(instant.runnable) * (1.0 - kept)
+        }
+      }
+
+      by_second.push(averages)
+    }
+  }
+
+  long = stretched(scenario, seconds * nanos.second)
+  accounts = run_and_watch(long, seed, (1 + seed % 23) * nanos.second, snapshot => {
+    expect shows(snapshot.load, by_second[snapshot.time / nanos.second])
+  })
+
+  expect shows(accounts.load, averages)
+}
+
 test "nothing overflows when every time is near the limit" {
   time = nanos.text(nanos.longest - each(0, 1))
   start = nanos.text(each(0, 2, nanos.longest - 1, nanos.longest))

@@ -55,6 +55,10 @@ pub fn LoadAverages.advance(edit self, now: Nanos, runnable: Size) {
 
 spec fn LoadAverages.samples_taken(self) -> Int { @next_sample / sample_period - 1 }
 
+pub spec fn LoadAverages.is_up_to(self, now: Int) -> Bool {
+  @samples_taken() == now / sample_period
+}
+
 // Returns the three averages, to two decimal places.
 pub fn LoadAverages.figures(self) -> List<Text> {
   @levels.map(level => {
