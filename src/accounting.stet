@@ -142,6 +142,8 @@ fn Accounts.new(scenario: Scenario) -> Accounts {
 pub fn Accounts.now(self) -> Nanos { @ledger.total.exact }
 
 fn Accounts.charge(edit self, owner: Owner, now: Tally) {
+  proved require now.exact > @ledger.total.exact
+
   claim @readings == old @readings and @ledger.total == now
   claim if owner.task() is none { @unread == old @unread }
 

@@ -26,6 +26,13 @@ pub type Ledger {
       + @handlers.sum(handler => handler.random)
       + @tasks.sum(task => task.user.random + task.system.random)
 
+  // Sampling never bills a task for a mode that it hasn't run in.
+  claim every task in @tasks { is_earned(task.user) and is_earned(task.system) }
+
+spec fn is_earned(tally: Tally) -> Bool {
+  tally.exact > 0 or (tally.tick == 0 and tally.random == 0)
+}
+
 pub fn Ledger.new(task_count: Size, interrupt_count: Size) -> Ledger {
   Ledger {
     tasks: List.filled(task_count, TaskTally {}),
@@ -37,6 +44,8 @@ pub fn Ledger.new(task_count: Size, interrupt_count: Size) -> Ledger {
 
 // Charges `owner` for the time since the last charge, given what the clocks read now.
 pub fn Ledger.charge(edit self, owner: Owner, now: Tally) {
+  proved require now.exact > @total.exact
+
   claim @total == now
 
   // With the ledger's sums, this means that the owner gets all of the time.

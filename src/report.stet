@@ -12,6 +12,19 @@ pub fn text(
   sampler: Sampler,
   threshold: Threshold,
 ) -> Text {
+  // What's ranked is each task's user and system time together, by the rule that was asked for.
+  claim ranking.rank called
+  claim before ranking.rank(tallies, ranked_by, limit) {
+    ranked_by == sampler
+      and limit == threshold
+      and tallies.size == accounts.ledger.tasks.size
+      and every id, task in accounts.ledger.tasks {
+        tallies[id].exact == task.user.exact + task.system.exact
+          and tallies[id].tick == task.user.tick + task.system.tick
+          and tallies[id].random == task.user.random + task.system.random
+      }
+  }
+
   var sections: List<Text> = [
     "Simulated {nanos.text(scenario.duration)} with a tick every {nanos.text(scenario.tick)}. "
       + "Times are in milliseconds.\n",

@@ -1,0 +1,102 @@
+// These read the numbers back out of a report, and compare them with the model's.
+import ./accounting
+import ./model
+import ./scenario as scenario_file
+
+// Returns the rows of the table with this title, with one space between cells.
+fn rows_under(report: Str, title: Str) -> List<Text> {
+  section = report.split_text("\n\n").first_where(part => part.starts_with(title))
+    else panic("the report has no section {title}")
+  if section == "{title}: nobody" { return [] }
+  section.lines()[2..].map(row => row.words().map(cell => in_nanos(cell)).join(" "))
+}
+
+// The model's times are under a microsecond, so they're shown with six places unless all are 0.
+fn in_nanos(cell: Str) -> Text {
+  (before, some(digits)) = cell.cut_text("0.000") else return cell
+  "{before}{digits.to_int() else panic("{cell} isn't a time")}"
+}
+
+fn model_total(scenario: Scenario, id: Size, seed: Int) -> Tally {
+  instants = model.timeline(scenario)
+  user = model.tally(instants, :user(id), scenario.tick, seed)
+  system = model.tally(instants, :system(id), scenario.tick, seed)
+  Tally {
+    exact: user.exact + system.exact,
+    tick: user.tick + system.tick,
+    random: user.random + system.random,
+  }
+}
+
+test "the rankings have the model's tasks, in its order" {
+  seed = each(0..100)
+  sampler = each(Sampler.all)
+  scenario = model.small_scenario(seed)
+  percent = [0, 10, 50][seed % 3]
+  accounts = accounting.run(scenario, seed, 7)
+  report = text(scenario, accounts, sampler, :share(percent * ranking.one_percent))
+
+  for (title, direction, sign) in [("Overcharged under", 1, "+"), ("Escaped", -1, "-")] {
+    var flagged = List<(Int, Int, Text)>()
+    for id, task in scenario.tasks {
+      total = model_total(scenario, id, seed)
+      sampled = if sampler is :tick { total.tick } else { total.random }
+      error = (sampled - total.exact) * direction
+      if error * 100 <= total.exact * percent { continue }
+      tenths = (error * 2000 + total.exact) / (2 * total.exact)
+      share = "{sign}{tenths / 10}.{tenths % 10}%"
+      flagged.push((-error, id, "{task.name} {total.exact} {sampled} {sign}{error} {share}"))
+    }
+
+    flagged.sort()
+    expect rows_under(report, "{title} {sampler.name} sampling by more than {percent}%")
+      == List.filled_by(flagged.size, index => "{index + 1} {flagged[index].2}")
+  }
+}
+
+test "every account is shown under its own name" {
+  seed = each(0..100)
+  scenario = model.small_scenario(seed)
+  instants = model.timeline(scenario)
+  var tallies = List<(Text, Tally)>()
+  for id, task in scenario.tasks {
+    tallies.push(("task {task.name}", model_total(scenario, id, seed)))
+  }
+
+  for id, irq in scenario.interrupts {
+    tallies.push(("irq {irq.name}", model.tally(instants, :handler(id), scenario.tick, seed)))
+  }
+
+  tallies.push(("idle", model.tally(instants, :idle, scenario.tick, seed)))
+  total = Tally {
+    exact: scenario.duration,
+    tick: tallies.sum(row => row.1.tick),
+    random: tallies.sum(row => row.1.random),
+  }
+
+  tallies.push(("total", total))
+
+  report = text(scenario, accounting.run(scenario, seed, 7), :tick, :time(0))
+  expect rows_under(report, "Processor time by each clock")
+    == tallies.map(((name, tally)) => "{name} {tally.exact} {tally.tick} {tally.random}")
+}
+
+test "user and system times are shown as the model last read them" {
+  seed = each(0..100)
+  scenario = model.small_scenario(seed)
+  instants = model.timeline(scenario)
+  var expected = List<Text>()
+  for reading in model.readings(scenario, seed, 7).last_items(scenario.tasks.size) {
+    user = instants.count(instant => instant.owner == :user(reading.task))
+    expected.push("task{reading.task} exact {user} {reading.exact - user}")
+    expected.push("tick {reading.tick.0} {reading.tick.1}")
+    expected.push("random {reading.random.0} {reading.random.1}")
+  }
+
+  report = text(scenario, accounting.run(scenario, seed, 7), :tick, :time(0))
+  if scenario.tasks.is_empty() {
+    expect not report.contains("User and system time")
+  } else {
+    expect rows_under(report, "User and system time") == expected
+  }
+}
