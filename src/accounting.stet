@@ -59,7 +59,7 @@ pub fn run_and_watch<E>(
   seed: Int,
   interval: Length,
   on_reading: fn(Snapshot) fails E,
-) -> Accounts {
+) -> Accounts uses nothing {
   claim if succeeds { result.is_settled() and result.now() == scenario.duration }
   claim if succeeds { result.load.is_up_to(scenario.duration) }
 

@@ -7,7 +7,7 @@ part proofs/history
 pub const heading =
   "time\ttask\texact\ttick_user\ttick_system\trandom_user\trandom_system\tload1\tload5\tload15\n"
 
-pub fn line(scenario: Scenario, snapshot: Snapshot) -> Text {
+pub fn line(scenario: Scenario, snapshot: Snapshot) -> Text uses nothing {
   // Split at its tabs, the line has each of the snapshot's times under its heading.
   claim if not scenario.tasks[snapshot.task].name.has('\t') {
     columns = result.bytes.parts('\t')

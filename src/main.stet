@@ -11,6 +11,10 @@ import ./ranking { Sampler, Threshold }
 import ./report
 import ./scenario { Mistake, Scenario }
 
+// The same scenario and options always give the same output.
+claim never uses Clock
+claim never uses Random
+
 // Simulates tasks and interrupts, and compares sampled processor time with the exact time.
 data Options {
   // the scenario, or else standard input

@@ -6,12 +6,8 @@ import ./ranking { Finding, Sampler, Threshold }
 import ./scenario { Scenario }
 import ./time_table { Cell }
 
-pub fn text(
-  scenario: Scenario,
-  accounts: Accounts,
-  sampler: Sampler,
-  threshold: Threshold,
-) -> Text {
+pub fn text(scenario: Scenario, accounts: Accounts, sampler: Sampler, threshold: Threshold) -> Text
+    uses nothing {
   // What's ranked is each task's user and system time together, by the rule that was asked for.
   claim ranking.rank called
   claim before ranking.rank(tallies, ranked_by, limit) {
