@@ -62,6 +62,20 @@ test "a century of idle ticks is one span" {
     == [Span { owner: :idle, start: 0, end: nanos.longest, runnable: 0 }]
 }
 
+test "ticks cost nothing unless tasks of equal priority are taking turns" {
+  scenario = model.small_scenario(each(0..200))
+  var ranked = copy scenario
+  for id in 0..ranked.tasks.size { ranked.tasks[id].priority = id }
+  expect spans_of(Scenario { ..ranked, tick: 1 })
+    == spans_of(Scenario { ..ranked, tick: nanos.longest })
+}
+
+test "while equals take turns, each tick costs one span" {
+  ticks = each(1, 10, 1000)
+  lines = "duration 1s\ntick {nanos.second / ticks}ns\ntask a user 1h\ntask b user 1h"
+  expect spans_of(scenario_file.parse(lines)).size == ticks
+}
+
 test "an interrupt delays a task of any priority" {
   expect draw([
     "duration 8ns",

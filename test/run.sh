@@ -29,5 +29,13 @@ expect_text err 'line 1'
 expect_exit 2 "$PROGRAM" missing
 expect_text err 'no such file or folder'
 
+# Output that's lost on a full disk isn't a success. Not every system has this device.
+if [ -c /dev/full ]; then
+  for option in --seed=1 --history; do
+    expect_exit 3 sh -c '"$PROGRAM" in "$1" > /dev/full' sh "$option"
+    expect_text err 'the output is incomplete'
+  done
+fi
+
 expect_exit 0 "$PROGRAM" --help
 expect_text out usage
