@@ -79,6 +79,28 @@ test "the history is the model's, line for line" with scenarios {
   )
 }
 
+test "every option reaches the report" with scenarios {
+  with_tool(
+    () => for seed in 0..100 {
+      input = model.small_scenario(seed)
+      interval = 1 + seed % 20
+      sampler = Sampler.all[seed % 2]
+      expected = report.text(input, accounting.run(input, seed, interval), sampler, :time(seed % 3))
+      arguments = "--seed {seed} --interval {interval}ns --rank-by {sampler.name} -t {seed % 3}ns"
+      expect run_command(arguments, input: model.file_of(input))
+        == CommandResult { stdout: expected }
+    }
+  )
+}
+
+test "readings are a second apart unless an interval is given" with scenarios {
+  with_tool(() => {
+    history = run_command("--history", input: "duration 3s\ntask a user 1h").stdout
+    expect history.lines().map(line => line.cut('\t').0)
+      == ["time", "1000000000", "2000000000", "3000000000"]
+  })
+}
+
 test "a nanosecond that's charged as a century" with scenarios {
   with_tool(() => {
     input = "duration 36500d\ntick 36500d\ntask unlucky from 3153599999999999999ns user 1ns"

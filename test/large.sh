@@ -29,6 +29,13 @@ END
 expect_line 'task daily 36,500,000 36,500,000 36,500,000'
 expect_line 'Load averages over 1, 5 and 15 minutes: 0.00 0.00 0.00'
 
+# A storm raises ten million interrupts in 10ms, and each is served once in the seconds after it.
+"$PROGRAM" > out <<END
+duration 20s
+irq storm every 1ns until 10ms cost 1us
+END
+expect_line 'irq storm 10,000 10,000 10,000'
+
 # 100,000 tasks take turns.
 awk 'BEGIN { print "duration 1000s"; for (i = 0; i < 100000; i++) print "task t" i " user 1h" }' > wide
 "$PROGRAM" wide > out
