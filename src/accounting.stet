@@ -184,7 +184,6 @@ fn Accounts.take_reading<E>(edit self, on_reading: fn(Snapshot) fails E) {
 
   @unread.sort()
   for done, id in @unread {
-    invariant @readings.size == (old @readings).size
     invariant every other in 0..@readings.size {
       has_not_fallen((old @readings)[other], @readings[other])
     }

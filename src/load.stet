@@ -108,7 +108,10 @@ fn power(base: Fraction, exponent: u64) -> Fraction {
 
   var product: Fraction = whole, square = base
   for bit in 0..exponent.bit_width() {
+    // Squaring doubles an error, so each error grows only in step with its exponent.
     invariant is_near_power(square, base, 1 << bit, (1 << bit) - 1)
+
+    // The product covers the exponent's bits below this one.
     invariant is_near_power(product, base, exponent % (1 << bit), exponent % (1 << bit))
 
     proof next_bit(exponent, bit)

@@ -53,7 +53,11 @@ proof fn scaled_gap_is_near(gap: Int, kept: Int, gap_left: Int, rate: Int, sampl
   }
 
   spec unit = Int(whole).power(samples)
+
+  // One part of the error is from rounding the gap.
   product_is_bounded(2 * (gap_left * whole - gap * kept), whole, unit, unit)
+
+  // The other is the power's own error, times the gap.
   product_is_bounded(2 * (kept * unit - whole * rate.power(samples)), samples * unit, gap, gap)
 }
 
