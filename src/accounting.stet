@@ -70,10 +70,13 @@ pub fn run_and_watch<E>(
       and span.start <= ledger.total.exact < now.exact <= span.end
   }
 
+  // What's charged is what the clocks have just read.
+  claim before Ledger.charge(_, _, now) { last Clocks.read returned reading and reading == now }
+
   // A span in which no task runs takes at most two charges, however long it is.
   claim before Ledger.charge(ledger, _, now) {
     last Machine.next_span returned some(span)
-      and (span.owner.task() is not none
+      and (span.owner is :user(_) | :system(_)
         or ledger.total.exact == span.start
         or now.exact == span.end)
   }
@@ -92,6 +95,9 @@ pub fn run_and_watch<E>(
       earlier.task != snapshot.task or has_not_fallen(earlier.reading, snapshot.reading)
     }
   }
+
+  // Nor are the final readings, which the report shows.
+  claim if succeeds { are_snapshots_behind(result.readings) }
 
   var accounts = Accounts.new(scenario), clocks = Clocks.new(scenario.tick, seed)
   var processor = Machine.new(scenario), next_reading: Int = interval
