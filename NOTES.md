@@ -15,6 +15,8 @@
 6. Catching up the load averages after an idle stretch takes logarithmic time, and gives what
    updating them every five seconds would have given, to far more places than are shown.
 7. The same scenario and seed always give the same report.
+8. No clock runs backward, and sampling never bills a task that hasn't run.
+9. A ranking lists a task at most once.
 
 ## Other rules
 - A sample charges a whole tick period to whoever it finds, which may be a handler or idle. Taking
