@@ -41,6 +41,10 @@ test "only the duration is needed" {
   expect parse("tick 1ms") fails Mistake { line_number: none, message: "no duration is given" }
 }
 
+test "a comment ends at a carriage return" {
+  expect parse("duration 1s  # short\rtask a user 1ms\r").tasks.map(task => task.name) == ["a"]
+}
+
 fn refusal(line: Str) -> Text {
   _ = parse("duration 1s\ntask first user 1ms\n{line}") catch e { return "{e}" }
   "accepted"
