@@ -1,3 +1,5 @@
+import ./model
+
 const every_setting = """
   # A comment, and then a blank line.
 
@@ -43,6 +45,45 @@ test "only the duration is needed" {
 
 test "a comment ends at a carriage return" {
   expect parse("duration 1s  # short\rtask a user 1ms\r").tasks.map(task => task.name) == ["a"]
+}
+
+table LineEnd | text: Str {
+  lf          | "\n"
+  cr_lf       | "\r\n"
+  cr          | "\r"
+  cr_cr_lf    | "\r\r\n"
+}
+
+// What may follow a line's last word without changing its meaning.
+type Ending { is_padded: Bool, comment: Text?, line_end: LineEnd }
+
+fn with_endings(file: Str, endings: [Ending]) -> Text {
+  var rewritten = ""
+  for index, line in file.lines() {
+    ending = endings[index % endings.size]
+    rewritten.add(line)
+    if ending.is_padded { rewritten.add(" \t") }
+    if ending.comment is some(comment) {
+      rewritten.add("#{comment.replace("\r", "").replace("\n", "")}")
+    }
+
+    rewritten.add(ending.line_end.text)
+  }
+
+  rewritten
+}
+
+test "every line is read and counted, however the lines end" (seed: Int, endings: [Ending; 3]) {
+  written = model.small_scenario(seed)
+  file = model.file_of(written)
+  expect parse(with_endings(file, endings)) == written
+
+  _ = parse(with_endings("{file}oops", endings)) catch e {
+    expect e.line_number == file.lines().size + 1
+    return
+  }
+
+  panic("the mistake was skipped")
 }
 
 fn refusal(line: Str) -> Text {
