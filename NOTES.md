@@ -39,3 +39,4 @@
   are in the file's order. A percentage has at most four decimals.
 - The load counts tasks that are running, interrupted or waiting for the processor.
 - A name is one word with no `#` or control character, and no two tasks or interrupts share one.
+- A line of a scenario ends at LF, CR LF or a CR alone, and so does a comment.

@@ -45,7 +45,7 @@ Mistake is Shown {
 
 pub fn parse(text: Str) -> Scenario fails Mistake {
   var draft = Draft {}
-  for index, line in text.lines() {
+  for index, line in lines_of(text) {
     (code, _) = line.cut('#')
     draft.add_line(code.words().list()) catch e {
       fail Mistake { line_number: index + 1, message: e.message }
@@ -59,6 +59,11 @@ pub fn parse(text: Str) -> Scenario fails Mistake {
     tasks: draft.tasks,
     interrupts: draft.interrupts,
   }
+}
+
+// A line ends at LF, along with any CRs just before it, or at a CR alone.
+fn lines_of(text: Str) -> List<Str> {
+  text.lines().flat_map(line => line.trim_end_chars("\r").split('\r').list())
 }
 
 type BadLine { message: Text }

@@ -93,6 +93,7 @@ fn refusal(line: Str) -> Text {
 
 test "a mistake is reported with its line" {
   expect refusal("duration 2s") == "line 3: duration is given twice"
+  expect refusal("\n\r\n\rduration 2s") == "line 6: duration is given twice"
   expect refusal(each("tick", "tick 1ms 2ms", "task", "thread a"))
     == "line 3: expected duration TIME, tick TIME, task NAME or irq NAME"
   expect refusal("tick 0ms") == "line 3: 0ms has to be at least 1ns"
