@@ -10,6 +10,10 @@ test "a fraction is exact" {
   expect parse("36499.999999999d") == longest - 86_400
 }
 
+test "a fraction can have more zeros than an Int has digits" {
+  expect parse("0.50000000000000000000s") == 500 * millisecond
+}
+
 test "a century is the longest time" {
   expect parse("36500d") == longest
   expect parse("3153600000000000001ns") is none
