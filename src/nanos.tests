@@ -33,6 +33,23 @@ test "any time can be written in seconds" (time: Nanos) {
   expect parse("{time / second}.{(time % second).zero_pad(9)}s") == time
 }
 
+// Sixteen places tell any two nanoseconds apart, even in days. So if the division leaves something
+// over, the digits fall between two of them.
+test "a decimal of any length is read if it's whole nanoseconds, and not otherwise" (
+  time: Nanos,
+  unit: Unit,
+  extra_places: u8,
+) {
+  var number = "{time / unit.nanos}.", left_over = time % unit.nanos
+  for _ in 0..16 + Int(extra_places) {
+    number.add_int(left_over * 10 / unit.nanos)
+    left_over = left_over * 10 % unit.nanos
+  }
+
+  expect parse("{number}{unit.name}") == if left_over == 0 { time } else { none }
+  expect parse("{number}1{unit.name}") is none
+}
+
 expect text(1500) == "1500ns" and text(90 * second) == "90s" and text(longest) == "36500d"
 
 test "a time that's written reads back" (time: Nanos) { expect parse(text(time)) == time }
