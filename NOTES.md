@@ -36,7 +36,7 @@
 - A handler's time is never part of a task's. Handlers and idle have accounts, but aren't ranked.
 - The scaled system time is rounded down, and a task that was never sampled gets user time.
 - Tasks are ranked by the size of the error in time, even when the threshold is a percentage. Ties
-  are in the file's order. A percentage has at most four decimals.
+  are in the file's order. A percentage has at most four decimals, apart from zeros at the end.
 - The load counts tasks that are running, interrupted or waiting for the processor.
 - A name is one word with no `#` or control character, and no two tasks or interrupts share one.
 - A line of a scenario ends at LF, CR LF or a CR alone, and so does a comment.

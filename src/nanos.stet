@@ -54,7 +54,12 @@ pub fn parse_scaled(number: Str, scale: Length) -> Int? {
 
   (whole, fraction) = number.cut('.')
   scaled_whole = try (try whole.parse_digits(10)).checked_mul(scale)
-  digits = fraction else return scaled_whole
+  written = fraction else return scaled_whole
+  if written.is_empty() { return none }
+
+  // Zeros at the end change nothing, and there may be more of them than fit in an Int.
+  digits = written.trim_end_chars("0")
+  if digits.is_empty() { return scaled_whole }
 
   denominator = try Int(10).checked_pow(digits.size)
   numerator = i128(try digits.parse_digits(10)) * scale
