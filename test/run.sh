@@ -31,7 +31,7 @@ expect_text err 'no such file or folder'
 
 # Output that's lost on a full disk isn't a success. Not every system has this device.
 if [ -c /dev/full ]; then
-  for option in --seed=1 --history; do
+  for option in --seed=1 --history --help; do
     expect_exit 3 sh -c '"$PROGRAM" in "$1" > /dev/full' sh "$option"
     expect_text err 'the output is incomplete'
   done
