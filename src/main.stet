@@ -66,8 +66,24 @@ fn report_error(exit_code: u8, message: Str) -> u8 {
   io.report(exit_code, "cputime: {system.unquoted_line(message)}")
 }
 
+fn report_lost_output(reason: io.Error) -> u8 {
+  report_error(3, "the output is incomplete: {reason}")
+}
+
+// cli could print this itself, but would exit with 101 if it couldn't be written.
+fn print_help(lines: [LogLine]) -> u8 {
+  io.with_stdout(print => for line in lines { print("{line.unquoted()}\n") }) catch e {
+    return report_lost_output(e)
+  }
+
+  0
+}
+
 fn main() -> u8 {
-  options = cli.read<Options>("cputime") catch e { return cli.report(e) }
+  options = cli.read<Options>("cputime", prints_help: false) catch e {
+    return if e.reason is :help { print_help(e.help) } else { cli.report(e) }
+  }
+
   input = read_scenario(options.file) catch e {
     return match e {
       Mistake(mistake) => report_error(1, "{mistake}")
@@ -75,6 +91,6 @@ fn main() -> u8 {
     }
   }
 
-  print_accounts(input, options) catch e { return report_error(3, "the output is incomplete: {e}") }
+  print_accounts(input, options) catch e { return report_lost_output(e) }
   0
 }
