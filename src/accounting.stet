@@ -70,6 +70,9 @@ pub fn run_and_watch<E>(
       and span.start <= ledger.total.exact < now.exact <= span.end
   }
 
+  // The clocks have the scenario's tick and the given seed.
+  claim before Clocks.new(tick, clock_seed) { tick == scenario.tick and clock_seed == seed }
+
   // What's charged is what the clocks have just read.
   claim before Ledger.charge(_, _, now) { last Clocks.read returned reading and reading == now }
 

@@ -29,6 +29,8 @@ pub type Clocks {
   claim @random_sample == @period_start + random_offset(@seed, @period_start / @tick, @tick)
 
 pub fn Clocks.new(tick: Length, seed: Int) -> Clocks {
+  claim result.tick == tick and result.seed == seed
+
   Clocks { tick, seed, period_start: 0, random_sample: random_offset(seed, 0, tick) }
 }
 

@@ -70,6 +70,7 @@ pub fn parse_scaled(number: Str, scale: Length) -> Int? {
 // Writes a time in the largest unit that it's a whole number of.
 pub fn text(time: Nanos) -> Text {
   if time == 0 { return "0s" }
-  unit = Unit.all.last_where(each_unit => time % each_unit.nanos == 0) else Unit.ns
+  unit = Unit.all.last_where(each_unit => time % each_unit.nanos == 0)
+    else panic("every time is a whole number of nanoseconds")
   "{time / unit.nanos}{unit.name}"
 }

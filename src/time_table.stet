@@ -8,7 +8,7 @@ pub type Cell = label(Text) | figure(Text) | time(Int) | difference(Int)
 pub fn format(headings: [Str], rows: [List<Cell>]) -> Text {
   require rows.size > 0
 
-  places = rows.flat_map(row => row.map(places_needed)).max() else 0
+  places = rows.flat_map(row => row.map(places_needed)).max() else panic("a row has a cell")
   var lines: List<List<Text>> = [headings.map(heading => copy heading)]
   for row in rows { lines.push(row.map(cell => cell.text(places))) }
   alignments = rows[0].map(cell => if cell is :label(_) { unicode.Align.left } else { :right })
