@@ -5,6 +5,16 @@
   time or a length of time is accepted, and the default is 5%.
 - **Which scheduler runs the tasks, and on how many processors?** The spec doesn't say. There is one
   processor with fixed priorities, and equals take turns at each tick, as under Linux's `SCHED_RR`.
+- **Should a task that only runs in the kernel ever be shown with user time?** It is, as under
+  Linux, for what it runs before a sample first finds it, and rule 1 means that it keeps that time.
+  `task k every 1ms kernel 900us` is all user time by the tick. The alternative is to split
+  unsampled time by the exact account, which would hide this error of sampling.
+- **Should the last, partial tick period count toward an error?** It does, so with `duration 1500us`
+  a task that never stops is flagged as having escaped by a third. The alternatives are to rank only
+  whole periods, or to refuse such a duration.
+- **Do long busy runs have to be fast?** The spec asks that only of idle stretches. Every step, turn
+  and reading is simulated, so a busy century takes minutes, and far longer if its steps are short
+  or equals take turns. The alternative is to skip ahead over patterns that repeat.
 
 ## Rules that must always hold
 1. A task's adjusted user time and adjusted system time never go down from one reading to the next.
