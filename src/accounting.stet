@@ -6,6 +6,7 @@ import ./load { LoadAverages }
 import ./machine { Machine, Owner }
 import ./nanos { Length, Nanos }
 import ./scenario { Scenario }
+import ./spread { Variances }
 
 // A task's user and system times at the latest reading, by each kind of sample.
 pub data Reading { tick: Adjusted, random: Adjusted }
@@ -17,6 +18,9 @@ pub type Accounts {
   pub readonly ledger: Ledger,
   pub readonly readings: List<Reading>,
   pub readonly load: LoadAverages,
+
+  // These are only kept on request, since a busy run takes about a tenth longer with them.
+  pub readonly variances: Variances?,
 
   // The tasks that have run since the latest reading. A reading leaves the others as they are.
   unread: List<Size>,
@@ -59,6 +63,7 @@ pub fn run_and_watch<E>(
   seed: Int,
   interval: Length,
   on_reading: fn(Snapshot) fails E,
+  with_spreads: Bool = false,
 ) -> Accounts uses nothing {
   claim if succeeds { result.is_settled() and result.now() == scenario.duration }
   claim if succeeds { result.load.is_up_to(scenario.duration) }
@@ -102,7 +107,7 @@ pub fn run_and_watch<E>(
   // Nor are the final readings, which the report shows.
   claim if succeeds { are_snapshots_behind(result.readings) }
 
-  var accounts = Accounts.new(scenario), clocks = Clocks.new(scenario.tick, seed)
+  var accounts = Accounts.new(scenario, with_spreads), clocks = Clocks.new(scenario.tick, seed)
   var processor = Machine.new(scenario), next_reading: Int = interval
   while processor.next_span() is some(span) {
     invariant accounts.now() == processor.now and processor.duration == scenario.duration
@@ -130,13 +135,18 @@ pub fn run_and_watch<E>(
   accounts
 }
 
-pub fn run(scenario: Scenario, seed: Int, interval: Length) -> Accounts {
+pub fn run(
+  scenario: Scenario,
+  seed: Int,
+  interval: Length,
+  with_spreads: Bool = false,
+) -> Accounts {
   claim result.is_settled() and result.now() == scenario.duration
 
-  run_and_watch(scenario, seed, interval, _ => {})
+  run_and_watch(scenario, seed, interval, _ => {}, with_spreads)
 }
 
-fn Accounts.new(scenario: Scenario) -> Accounts {
+fn Accounts.new(scenario: Scenario, with_spreads: Bool) -> Accounts {
   Accounts {
     ledger: Ledger.new(scenario.tasks.size, scenario.interrupts.size),
     readings: List.filled(scenario.tasks.size, Reading {
@@ -144,6 +154,7 @@ fn Accounts.new(scenario: Scenario) -> Accounts {
       random: Adjusted.new(),
     }),
     load: LoadAverages.new(),
+    variances: if with_spreads { Variances.new(scenario) } else { none },
     unread: [],
   }
 }
@@ -157,6 +168,7 @@ fn Accounts.charge(edit self, owner: Owner, now: Tally) {
   claim if owner.task() is none { @unread == old @unread }
 
   if owner.task() is some(id) and @readings[id].is_current(@ledger.tasks[id]) { @unread.push(id) }
+  if edit @variances is some(variances) { variances.charge(owner, @ledger.total, now) }
   @ledger.charge(owner, now)
 }
 

@@ -155,6 +155,17 @@ pub fn tally(instants: [Instant], owner: Owner, tick: Int, seed: Int) -> Tally {
   sum
 }
 
+// Returns the spread of the account that has all the time of `owners`, one tick period at a time.
+pub fn spread(instants: [Instant], owners: [Owner], tick: Int) -> Int {
+  var sum = 0
+  for period in instants.chunks(tick) {
+    time = period.count(instant => owners.has(instant.owner))
+    sum += time * (tick - time)
+  }
+
+  sum.isqrt()
+}
+
 // `tick` and `random` are the adjusted user and system times.
 pub data Reading {
   task: Size,
