@@ -19,8 +19,8 @@ claim never uses Random
 data Options {
   // the scenario, or else standard input
   file: cli.FileOrDash?,
-  // flag errors over this percentage or time
-  threshold: Threshold = :share(5 * ranking.one_percent),
+  // flag errors over all of these limits: a percentage, a time, a number of spreads
+  threshold: Threshold = Threshold { share: 5 * ranking.one_percent },
   // whose errors are ranked
   rank_by: Sampler = :tick,
   // chooses the random samples
@@ -56,7 +56,8 @@ fn print_accounts(scenario: Scenario, options: Options) {
         snapshot => print(history.line(scenario, snapshot)),
       )
     } else {
-      accounts = accounting.run(scenario, options.seed, interval)
+      with_spreads = options.threshold.spreads is not none
+      accounts = accounting.run(scenario, options.seed, interval, with_spreads)
       print(report.text(scenario, accounts, options.rank_by, options.threshold))
     }
   })

@@ -85,8 +85,14 @@ test "every option reaches the report" with scenarios {
       input = model.small_scenario(seed)
       interval = 1 + seed % 20
       sampler = Sampler.all[seed % 2]
-      expected = report.text(input, accounting.run(input, seed, interval), sampler, :time(seed % 3))
-      arguments = "--seed {seed} --interval {interval}ns --rank-by {sampler.name} -t {seed % 3}ns"
+      threshold = [
+        Threshold { time: seed % 3 },
+        Threshold { spreads: 100 * seed },
+        Threshold { share: 1000 * seed, time: 1, spreads: 5000 },
+      ][seed / 6 % 3]
+      accounts = accounting.run(input, seed, interval, with_spreads: true)
+      expected = report.text(input, accounts, sampler, threshold)
+      arguments = "--seed {seed} --interval {interval}ns --rank-by {sampler.name} -t {threshold}"
       expect run_command(arguments, input: model.file_of(input))
         == CommandResult { stdout: expected }
     }
@@ -125,6 +131,9 @@ test "a missing file or a wrong option exits with 2" with scenarios {
     expect run_command("dodge --seed x").exit_code == 2
     expect run_command("dodge --interval 0s").exit_code == 2
     expect run_command("dodge --threshold 5").exit_code == 2
+
+    refused = run_command("-t 3sd,5%,2sd", input: "duration 1500us\ntask busy user 1ms\n")
+    expect refused.exit_code == 2 and refused.stdout == "" and refused.stderr.contains("threshold")
   })
 }
 

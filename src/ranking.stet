@@ -4,30 +4,62 @@ import ./nanos { Nanos }
 
 pub type Sampler = tick | random
 
-// The largest error that isn't flagged: a time, or millionths of the task's exact time.
-pub type Threshold = time(Nanos) | share(Millionths)
-pub type Millionths = Int where it >= 0
+// An error is flagged if it's over every one of these limits.
+pub data Threshold {
+  share: TenThousandths? = none,  // a percentage of the exact time
+  time: Nanos? = none,
+  spreads: TenThousandths? = none,
+} where share is not none or time is not none or spreads is not none
+
+pub type TenThousandths = Int where it >= 0
 pub const one_percent = 10_000
+pub const one_spread = 10_000
+
+// Writes each limit as a user would.
+pub fn Threshold.limits(self) -> List<Text> {
+  var limits = List<Text>()
+  if @share is some(share) { limits.push("{decimal(share)}%") }
+  if @time is some(time) { limits.push(nanos.text(time)) }
+  if @spreads is some(spreads) { limits.push("{decimal(spreads)}sd") }
+  limits
+}
+
+fn decimal(number: TenThousandths) -> Text {
+  "{number / 10_000}.{(number % 10_000).zero_pad(4)}".without_trailing_zeros()
+}
 
 Threshold is Shown {
-  fn text(self) -> Text {
-    match self {
-      :time(time) => nanos.text(time)
-      :share(share) => {
-        percent = "{share / one_percent}.{(share % one_percent).zero_pad(4)}"
-        "{percent.without_trailing_zeros()}%"
-      }
-    }
-  }
+  fn text(self) -> Text { @limits().join(",") }
 }
 
 pub Threshold is FromText {
-  misfit = "must be a percentage with up to four decimals, such as 2.5%, or a time, such as 20ms"
+  misfit = "must be up to one each of a percentage, a time and a number of spreads, "
+    + "as in 2.5%,20ms,3sd, with at most four decimals before % or sd"
 
   fn read(word: Str) -> Threshold? {
-    percent = word.strip_suffix("%") else return :time(try nanos.parse(word))
-    :share(try nanos.parse_scaled(percent, one_percent))
+    var share: TenThousandths? = none, time: Nanos? = none, spreads: TenThousandths? = none
+    for limit in word.split(',') {
+      if limit.strip_suffix("%") is some(number) {
+        if share is not none { return none }
+        share = try nanos.parse_scaled(number, one_percent)
+      } else if limit.strip_suffix("sd") is some(number) {
+        if spreads is not none { return none }
+        spreads = try nanos.parse_scaled(number, one_spread)
+      } else {
+        if time is not none { return none }
+        time = try nanos.parse(limit)
+      }
+    }
+
+    Threshold { share, time, spreads }
   }
+}
+
+// A task's total by each clock, and its spread if the run measured that.
+pub data Usage { tally: Tally, spread: Nanos? = none }
+
+fn Usage.sampled(self, sampler: Sampler) -> Charge {
+  if sampler is :tick { @tally.tick } else { @tally.random }
 }
 
 pub data Finding { task: Size, exact: Nanos, sampled: Charge }
@@ -37,25 +69,17 @@ pub fn Finding.error(self) -> Int { @sampled - @exact }
 // The flagged tasks. Each list has the largest error first, and ties in the file's order.
 pub data Ranking { overcharged: List<Finding>, escaped: List<Finding> }
 
-// `tallies` has each task's total.
-pub fn rank(tallies: [Tally], sampler: Sampler, threshold: Threshold) -> Ranking {
-  claim every found in result.overcharged {
-    is_true_of(found, tallies, sampler)
-      and is_over(found.sampled - found.exact, found.exact, threshold)
-  }
-
-  claim every found in result.escaped {
-    is_true_of(found, tallies, sampler)
-      and is_over(found.exact - found.sampled, found.exact, threshold)
+pub fn rank(usages: [Usage], sampler: Sampler, threshold: Threshold) -> Ranking {
+  claim every found in result.overcharged + result.escaped {
+    is_true_of(found, usages, sampler) and is_over(usages[found.task], sampler, threshold)
   }
 
   // Nobody whose error is over the threshold is left out.
-  claim every task, tally in tallies {
-    found = Finding { task, exact: tally.exact, sampled: charged(tally, sampler) }
-    (not is_over(found.sampled - found.exact, found.exact, threshold)
-        or result.overcharged.has(found))
-      and (not is_over(found.exact - found.sampled, found.exact, threshold)
-        or result.escaped.has(found))
+  claim every task, usage in usages {
+    found = Finding { task, exact: usage.tally.exact, sampled: charged(usage.tally, sampler) }
+    not is_over(usage, sampler, threshold)
+      or result.overcharged.has(found)
+      or result.escaped.has(found)
   }
 
   claim is_in_rank_order(result.overcharged) and is_in_rank_order(result.escaped)
@@ -67,35 +91,44 @@ pub fn rank(tallies: [Tally], sampler: Sampler, threshold: Threshold) -> Ranking
   claim every found in result.overcharged { found.sampled > found.exact }
   claim every found in result.escaped { found.sampled < found.exact }
 
-  findings = List.filled_by(tallies.size, task => {
-    tally = tallies[task]
-    Finding {
-      task,
-      exact: tally.exact,
-      sampled: if sampler is :tick { tally.tick } else { tally.random },
-    }
+  findings = List.filled_by(usages.size, task => {
+    usage = usages[task]
+    Finding { task, exact: usage.tally.exact, sampled: usage.sampled(sampler) }
   })
 
-  flagged = findings.filter(found => threshold.is_exceeded(found))
+  flagged = findings.filter(found => threshold.is_exceeded(usages[found.task], sampler))
   Ranking {
     overcharged: flagged.filter(found => found.error() > 0).sorted_by(found => -found.error()),
     escaped: flagged.filter(found => found.error() < 0).sorted_by(found => found.error()),
   }
 }
 
-fn Threshold.is_exceeded(self, finding: Finding) -> Bool {
-  error = finding.error().abs()
-  match self {
-    :time(time) => error > time
-    :share(share) => i128(error) * (100 * one_percent) > i128(finding.exact) * share
+fn Threshold.is_exceeded(self, usage: Usage, sampler: Sampler) -> Bool {
+  error = i128((usage.sampled(sampler) - usage.tally.exact).abs())
+  if @share is some(share) and error * (100 * one_percent) <= i128(usage.tally.exact) * share {
+    return false
   }
+
+  if @time is some(time) and error <= time { return false }
+  spreads = @spreads else return true
+  spread = usage.spread else panic("spreads are measured whenever a limit needs them")
+  error * one_spread > i128(spread) * spreads
 }
 
-spec fn is_over(error: Int, exact: Int, threshold: Threshold) -> Bool {
-  match threshold {
-    :time(time) => error > time
-    :share(millionths) => error * 1_000_000 > exact * millionths
-  }
+// Whether the error is over every limit.
+spec fn is_over(usage: Usage, sampler: Sampler, threshold: Threshold) -> Bool {
+  error = (charged(usage.tally, sampler) - usage.tally.exact).abs()
+  (if threshold.share is some(share) {
+    error * 1_000_000 > usage.tally.exact * share
+  } else {
+    true
+  })
+    and (if threshold.time is some(time) { error > time } else { true })
+    and if threshold.spreads is some(spreads) {
+      usage.spread is some(spread) and error * 10_000 > spread * spreads
+    } else {
+      true
+    }
 }
 
 // The largest error comes first, and ties are in the file's order.
@@ -124,8 +157,8 @@ spec fn charged(tally: Tally, sampler: Sampler) -> Charge {
   }
 }
 
-spec fn is_true_of(finding: Finding, tallies: [Tally], sampler: Sampler) -> Bool {
-  finding.task < tallies.size
-    and finding.exact == tallies[finding.task].exact
-    and finding.sampled == charged(tallies[finding.task], sampler)
+spec fn is_true_of(finding: Finding, usages: [Usage], sampler: Sampler) -> Bool {
+  finding.task < usages.size
+    and finding.exact == usages[finding.task].tally.exact
+    and finding.sampled == charged(usages[finding.task].tally, sampler)
 }

@@ -1,13 +1,24 @@
 // Returns the overcharged tasks and those that escaped, given each one's exact and sampled time.
-fn flagged(times: [(Nanos, Charge)], threshold: Str) -> (List<Size>, List<Size>) {
-  tallies = times.map(((exact, tick)) => Tally { exact, tick, random: exact })
-  ranking = rank(tallies, :tick, Threshold.read(threshold) else panic("that's a threshold"))
+fn flagged(
+  times: [(Nanos, Charge)],
+  threshold: Str,
+  spread: Nanos = 10,
+) -> (List<Size>, List<Size>) {
+  usages =
+    times.map(((exact, tick)) => Usage { tally: Tally { exact, tick, random: exact }, spread })
+  ranking = rank(usages, :tick, Threshold.read(threshold) else panic("that's a threshold"))
   (ranking.overcharged.map(found => found.task), ranking.escaped.map(found => found.task))
 }
 
 test "an error that equals the threshold isn't flagged" {
   times: List<(Nanos, Charge)> = [(1000, 1025), (1000, 1026), (1000, 975), (1000, 974)]
-  expect flagged(times, each("2.5%", "25ns")) == ([1], [3])
+  expect flagged(times, each("2.5%", "25ns", "2.5sd")) == ([1], [3])
+}
+
+test "an error has to be over every limit" {
+  limits = [each("2.4%", "2.5%"), each("24ns", "25ns"), each("2.4999sd", "2.5sd")]
+  is_flagged = flagged([(1000, 1025)], limits.join(",")) == ([0], [])
+  expect is_flagged == (limits == ["2.4%", "24ns", "2.4999sd"])
 }
 
 test "the largest error comes first, and ties keep their order" {
@@ -16,17 +27,25 @@ test "the largest error comes first, and ties keep their order" {
 }
 
 test "a task that never ran isn't flagged" {
-  expect flagged([(0, 0)], each("0%", "0s")) == ([], [])
+  expect flagged([(0, 0)], each("0%", "0s", "0sd"), spread: 0) == ([], [])
   expect flagged([], "0%") == ([], [])
 }
 
 test "one nanosecond in a century decides" {
   limit = nanos.longest + nanos.longest / 20
-  expect flagged([(nanos.longest, limit), (nanos.longest, limit + 1)], "5%") == ([1], [])
+  spread = nanos.longest / 2
+  expect flagged([(nanos.longest, limit), (nanos.longest, limit + 1)], each("5%", "0.1sd"), spread)
+    == ([1], [])
+}
+
+test "the largest limits don't overflow" {
+  threshold = each("922337203685477.5807%", "922337203685477.5807sd", "36500d")
+  expect flagged([(nanos.longest, 2 * nanos.longest)], threshold, nanos.longest) == ([], [])
 }
 
 test "the random samples can be judged instead" {
-  ranking = rank([Tally { exact: 9, tick: 0, random: 10 }], :random, :time(0))
+  ranking =
+    rank([Usage { tally: Tally { exact: 9, tick: 0, random: 10 } }], :random, Threshold { time: 0 })
   expect ranking
     == Ranking { overcharged: [Finding { task: 0, exact: 9, sampled: 10 }], escaped: [] }
 }
@@ -35,6 +54,15 @@ test "a threshold reads back" (threshold: Threshold) {
   expect Threshold.read("{threshold}") == threshold
 }
 
+test "limits are read in any order, and shown in one" {
+  text = each("5%,3d,1.5sd", "1.50sd,5.0%,72h", "3d,01.5sd,5%")
+  threshold = Threshold { share: 50_000, time: 3 * 86_400 * nanos.second, spreads: 15_000 }
+  expect Threshold.read(text) == threshold and threshold.limits() == ["5%", "3d", "1.5sd"]
+}
+
 test "what isn't a threshold is refused" {
   expect Threshold.read(each("", "5", "%", "-1%", "0.00001%", "5ms%")) is none
+  expect Threshold.read(each("sd", "-1sd", "0.00001sd", "3msd", "3SD", "5%3sd", "5%, 3sd")) is none
+  expect Threshold.read(each(",", "5%,", ",3sd", "5%,,3sd")) is none
+  expect Threshold.read(each("5%,5%", "1s,2ms", "3sd,5%,2sd", "5%,1s,3sd,1s")) is none
 }

@@ -2,7 +2,7 @@
 import ./accounting { Accounts }
 import ./clocks { Tally }
 import ./nanos
-import ./ranking { Finding, Sampler, Threshold }
+import ./ranking { Finding, Sampler, Threshold, Usage }
 import ./scenario { Scenario }
 import ./time_table { Cell }
 
@@ -10,14 +10,14 @@ pub fn text(scenario: Scenario, accounts: Accounts, sampler: Sampler, threshold:
     uses nothing {
   // What's ranked is each task's user and system time together, by the rule that was asked for.
   claim ranking.rank called
-  claim before ranking.rank(tallies, ranked_by, limit) {
+  claim before ranking.rank(usages, ranked_by, limit) {
     ranked_by == sampler
       and limit == threshold
-      and tallies.size == accounts.ledger.tasks.size
+      and usages.size == accounts.ledger.tasks.size
       and every id, task in accounts.ledger.tasks {
-        tallies[id].exact == task.user.exact + task.system.exact
-          and tallies[id].tick == task.user.tick + task.system.tick
-          and tallies[id].random == task.user.random + task.system.random
+        usages[id].tally.exact == task.user.exact + task.system.exact
+          and usages[id].tally.tick == task.user.tick + task.system.tick
+          and usages[id].tally.random == task.user.random + task.system.random
       }
   }
 
@@ -33,14 +33,21 @@ pub fn text(scenario: Scenario, accounts: Accounts, sampler: Sampler, threshold:
   sections.join("\n")
 }
 
+fn usages_of(accounts: Accounts) -> List<Usage> {
+  List.filled_by(accounts.ledger.tasks.size, id => Usage {
+    tally: accounts.ledger.tasks[id].total(),
+    spread: if accounts.variances is some(variances) { variances.tasks[id].spread() } else { none },
+  })
+}
+
 fn ranking_section(
   scenario: Scenario,
   accounts: Accounts,
   sampler: Sampler,
   threshold: Threshold,
 ) -> Text {
-  flagged = ranking.rank(accounts.ledger.tasks.map(task => task.total()), sampler, threshold)
-  rule = "{sampler.name} sampling by more than {threshold}"
+  flagged = ranking.rank(usages_of(accounts), sampler, threshold)
+  rule = "{sampler.name} sampling by more than {threshold.limits().join(" and ")}"
   findings_table("Overcharged under {rule}", flagged.overcharged, scenario)
     + "\n"
     + findings_table("Escaped {rule}", flagged.escaped, scenario)

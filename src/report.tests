@@ -33,8 +33,10 @@ test "the rankings have the model's tasks, in its order" {
   sampler = each(Sampler.all)
   scenario = model.small_scenario(seed)
   percent = [0, 10, 50][seed % 3]
-  accounts = accounting.run(scenario, seed, 7)
-  report = text(scenario, accounts, sampler, :share(percent * ranking.one_percent))
+  limits = each("{percent}%", "{percent}% and 2ns and 0.5sd")
+  threshold = Threshold.read(limits.replace(" and ", ",")) else panic("that's a threshold")
+  accounts = accounting.run(scenario, seed, 7, with_spreads: true)
+  report = text(scenario, accounts, sampler, threshold)
 
   for (title, direction, sign) in [("Overcharged under", 1, "+"), ("Escaped", -1, "-")] {
     var flagged = List<(Int, Int, Text)>()
@@ -43,13 +45,15 @@ test "the rankings have the model's tasks, in its order" {
       sampled = if sampler is :tick { total.tick } else { total.random }
       error = (sampled - total.exact) * direction
       if error * 100 <= total.exact * percent { continue }
+      spread = model.spread(model.timeline(scenario), [:user(id), :system(id)], scenario.tick)
+      if limits.ends_with("sd") and (error <= 2 or 2 * error <= spread) { continue }
       tenths = (error * 2000 + total.exact) / (2 * total.exact)
       share = "{sign}{tenths / 10}.{tenths % 10}%"
       flagged.push((-error, id, "{task.name} {total.exact} {sampled} {sign}{error} {share}"))
     }
 
     flagged.sort()
-    expect rows_under(report, "{title} {sampler.name} sampling by more than {percent}%")
+    expect rows_under(report, "{title} {sampler.name} sampling by more than {limits}")
       == List.filled_by(flagged.size, index => "{index + 1} {flagged[index].2}")
   }
 }
@@ -76,7 +80,7 @@ test "every account is shown under its own name" {
 
   tallies.push(("total", total))
 
-  report = text(scenario, accounting.run(scenario, seed, 7), :tick, :time(0))
+  report = text(scenario, accounting.run(scenario, seed, 7), :tick, Threshold { time: 0 })
   expect rows_under(report, "Processor time by each clock")
     == tallies.map(((name, tally)) => "{name} {tally.exact} {tally.tick} {tally.random}")
 }
@@ -93,7 +97,7 @@ test "user and system times are shown as the model last read them" {
     expected.push("random {reading.random.0} {reading.random.1}")
   }
 
-  report = text(scenario, accounting.run(scenario, seed, 7), :tick, :time(0))
+  report = text(scenario, accounting.run(scenario, seed, 7), :tick, Threshold { time: 0 })
   if scenario.tasks.is_empty() {
     expect not report.contains("User and system time")
   } else {
