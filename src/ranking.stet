@@ -55,12 +55,14 @@ pub Threshold is FromText {
   }
 }
 
-// A task's total by each clock, and its spread if the run measured that.
+// A task's or a handler's total by each clock, and its spread if the run measured that.
 pub data Usage { tally: Tally, spread: Nanos? = none }
 
 fn Usage.sampled(self, sampler: Sampler) -> Charge {
   if sampler is :tick { @tally.tick } else { @tally.random }
 }
+
+pub fn Usage.error(self, sampler: Sampler) -> Int { @sampled(sampler) - @tally.exact }
 
 pub data Finding { task: Size, exact: Nanos, sampled: Charge }
 
@@ -96,39 +98,53 @@ pub fn rank(usages: [Usage], sampler: Sampler, threshold: Threshold) -> Ranking 
     Finding { task, exact: usage.tally.exact, sampled: usage.sampled(sampler) }
   })
 
-  flagged = findings.filter(found => threshold.is_exceeded(usages[found.task], sampler))
+  flagged = findings.filter(found => threshold.judge(usages[found.task], sampler) is :over)
   Ranking {
     overcharged: flagged.filter(found => found.error() > 0).sorted_by(found => -found.error()),
     escaped: flagged.filter(found => found.error() < 0).sorted_by(found => found.error()),
   }
 }
 
-fn Threshold.is_exceeded(self, usage: Usage, sampler: Sampler) -> Bool {
-  error = i128((usage.sampled(sampler) - usage.tally.exact).abs())
+pub type Verdict = over | unsure | within
+
+pub fn Threshold.judge(self, usage: Usage, sampler: Sampler) -> Verdict {
+  claim (result is :over) == is_over(usage, sampler, self)
+  claim (result is :unsure)
+    == ((@share is not none or @time is not none)
+      and is_over_share_and_time(usage, sampler, self)
+      and not is_over_spreads(usage, sampler, self))
+
+  error = i128(usage.error(sampler).abs())
   if @share is some(share) and error * (100 * one_percent) <= i128(usage.tally.exact) * share {
-    return false
+    return :within
   }
 
-  if @time is some(time) and error <= time { return false }
-  spreads = @spreads else return true
+  if @time is some(time) and error <= time { return :within }
+  spreads = @spreads else return :over
   spread = usage.spread else panic("spreads are measured whenever a limit needs them")
-  error * one_spread > i128(spread) * spreads
+  if error * one_spread > i128(spread) * spreads { return :over }
+  if @share is none and @time is none { :within } else { :unsure }
 }
 
-// Whether the error is over every limit.
 spec fn is_over(usage: Usage, sampler: Sampler, threshold: Threshold) -> Bool {
-  error = (charged(usage.tally, sampler) - usage.tally.exact).abs()
-  (if threshold.share is some(share) {
-    error * 1_000_000 > usage.tally.exact * share
-  } else {
-    true
-  })
-    and (if threshold.time is some(time) { error > time } else { true })
-    and if threshold.spreads is some(spreads) {
-      usage.spread is some(spread) and error * 10_000 > spread * spreads
-    } else {
-      true
-    }
+  is_over_share_and_time(usage, sampler, threshold) and is_over_spreads(usage, sampler, threshold)
+}
+
+// Here and below, a limit that the threshold doesn't have holds nobody back.
+spec fn is_over_share_and_time(usage: Usage, sampler: Sampler, threshold: Threshold) -> Bool {
+  error = error_size(usage.tally, sampler)
+  if threshold.time is some(time) and error <= time { return false }
+  share = threshold.share else return true
+  error * 1_000_000 > usage.tally.exact * share
+}
+
+spec fn is_over_spreads(usage: Usage, sampler: Sampler, threshold: Threshold) -> Bool {
+  spreads = threshold.spreads else return true
+  usage.spread is some(spread) and error_size(usage.tally, sampler) * 10_000 > spread * spreads
+}
+
+spec fn error_size(tally: Tally, sampler: Sampler) -> Int {
+  (charged(tally, sampler) - tally.exact).abs()
 }
 
 // The largest error comes first, and ties are in the file's order.

@@ -21,6 +21,23 @@ test "an error has to be over every limit" {
   expect is_flagged == (limits == ["2.4%", "24ns", "2.4999sd"])
 }
 
+test "an error is unsure if only the limit in spreads holds it back" {
+  (limits, verdict) = each(
+    ("2%,24ns,2sd", Verdict.over),
+    ("2sd", Verdict.over),
+    ("2%,24ns,2.5sd", Verdict.unsure),
+    ("2%,3sd", Verdict.unsure),
+    ("24ns,3sd", Verdict.unsure),
+    ("3sd", Verdict.within),
+    ("3%,2sd", Verdict.within),
+    ("2%,25ns,3sd", Verdict.within),
+  )
+
+  usage = Usage { tally: Tally { exact: 1000, tick: each(975, 1025), random: 1000 }, spread: 10 }
+  threshold = Threshold.read(limits) else panic("that's a threshold")
+  expect threshold.judge(usage, :tick) == verdict and threshold.judge(usage, :random) == :within
+}
+
 test "the largest error comes first, and ties keep their order" {
   expect flagged([(1, 5), (90, 99), (9, 0), (50, 0), (6, 10), (19, 10)], "0%")
     == ([1, 0, 4], [3, 2, 5])

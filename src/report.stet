@@ -1,7 +1,8 @@
 // The report that a person reads.
 import ./accounting { Accounts }
 import ./clocks { Tally }
-import ./nanos
+import ./ledger { Ledger }
+import ./nanos { Nanos }
 import ./ranking { Finding, Sampler, Threshold, Usage }
 import ./scenario { Scenario }
 import ./time_table { Cell }
@@ -10,43 +11,55 @@ pub fn text(scenario: Scenario, accounts: Accounts, sampler: Sampler, threshold:
     uses nothing {
   // What's ranked is each task's user and system time together, by the rule that was asked for.
   claim ranking.rank called
-  claim before ranking.rank(usages, ranked_by, limit) {
+  claim before ranking.rank(ranked, ranked_by, limit) {
     ranked_by == sampler
       and limit == threshold
-      and usages.size == accounts.ledger.tasks.size
+      and ranked.size == accounts.ledger.tasks.size
       and every id, task in accounts.ledger.tasks {
-        usages[id].tally.exact == task.user.exact + task.system.exact
-          and usages[id].tally.tick == task.user.tick + task.system.tick
-          and usages[id].tally.random == task.user.random + task.system.random
+        ranked[id].tally.exact == task.user.exact + task.system.exact
+          and ranked[id].tally.tick == task.user.tick + task.system.tick
+          and ranked[id].tally.random == task.user.random + task.system.random
       }
   }
 
+  usages = usages_of(accounts)
   var sections: List<Text> = [
     "Simulated {nanos.text(scenario.duration)} with a tick every {nanos.text(scenario.tick)}. "
       + "Times are in milliseconds.\n",
-    ranking_section(scenario, accounts, sampler, threshold),
-    accounts_section(scenario, accounts),
+    ranking_section(scenario, usages[..scenario.tasks.size], sampler, threshold),
   ]
 
+  if threshold.spreads is not none and usages.size > 0 {
+    sections.push(chance_section(scenario, usages, sampler, threshold))
+  }
+
+  sections.push(accounts_section(scenario, usages, accounts.ledger))
   if scenario.tasks.size > 0 { sections.push(modes_section(scenario, accounts)) }
   sections.push("Load averages over 1, 5 and 15 minutes: {accounts.load.figures().join(" ")}\n")
   sections.join("\n")
 }
 
+// Returns the tasks' usages, and then the handlers'.
 fn usages_of(accounts: Accounts) -> List<Usage> {
-  List.filled_by(accounts.ledger.tasks.size, id => Usage {
-    tally: accounts.ledger.tasks[id].total(),
-    spread: if accounts.variances is some(variances) { variances.tasks[id].spread() } else { none },
-  })
+  tallies = accounts.ledger.tasks.map(task => task.total()) + accounts.ledger.handlers
+  variances = accounts.variances else return tallies.map(tally => Usage { tally })
+  spreads = (variances.tasks + variances.handlers).map(variance => variance.spread())
+  List.filled_by(tallies.size, id => Usage { tally: tallies[id], spread: spreads[id] })
+}
+
+// `id` counts the tasks, and then the handlers.
+fn account_name(scenario: Scenario, id: Size) -> Text {
+  if scenario.tasks.get(id) is some(task) { return "task {task.name}" }
+  "irq {scenario.interrupts[id - scenario.tasks.size].name}"
 }
 
 fn ranking_section(
   scenario: Scenario,
-  accounts: Accounts,
+  usages: [Usage],
   sampler: Sampler,
   threshold: Threshold,
 ) -> Text {
-  flagged = ranking.rank(usages_of(accounts), sampler, threshold)
+  flagged = ranking.rank(usages, sampler, threshold)
   rule = "{sampler.name} sampling by more than {threshold.limits().join(" and ")}"
   findings_table("Overcharged under {rule}", flagged.overcharged, scenario)
     + "\n"
@@ -77,15 +90,39 @@ fn percent_error(found: Finding) -> Text {
   "{time_table.sign(found.error())}{tenths / 10}.{tenths % 10}%"
 }
 
-fn accounts_section(scenario: Scenario, accounts: Accounts) -> Text {
-  ledger = accounts.ledger
+fn chance_section(
+  scenario: Scenario,
+  usages: [Usage],
+  sampler: Sampler,
+  threshold: Threshold,
+) -> Text {
   var rows = List<List<Cell>>()
-  for id, task in scenario.tasks {
-    rows.push(tally_row("task {task.name}", ledger.tasks[id].total()))
+  for id, usage in usages {
+    spread = usage.spread else panic("spreads are measured whenever a limit needs them")
+    rows.push([
+      :label(account_name(scenario, id)),
+      :label(threshold.judge(usage, sampler).name),
+      :time(spread),
+      :figure(in_spreads(usage.error(:tick), spread)),
+      :figure(in_spreads(usage.error(:random), spread)),
+    ])
   }
 
-  for id, interrupt in scenario.interrupts {
-    rows.push(tally_row("irq {interrupt.name}", ledger.handlers[id]))
+  "Errors against chance\n"
+    + time_table.format(["account", "verdict", "spread", "tick", "random"], rows)
+}
+
+fn in_spreads(error: Int, spread: Nanos) -> Text {
+  if error == 0 { return "0.0sd" }
+  tenths = (i128(error.abs()) * 10).div_round(spread, :half_up)
+    else panic("an account with no spread fills each period that it's in, and so has no error")
+  "{time_table.sign(error)}{tenths / 10}.{tenths % 10}sd"
+}
+
+fn accounts_section(scenario: Scenario, usages: [Usage], ledger: Ledger) -> Text {
+  var rows = List<List<Cell>>()
+  for id, usage in usages {
+    rows.push(tally_row(account_name(scenario, id), usage.tally))
   }
 
   rows.push(tally_row("idle", ledger.idle))

@@ -58,6 +58,64 @@ test "the rankings have the model's tasks, in its order" {
   }
 }
 
+// Returns each task's and handler's name in the accounts, its total and its spread.
+fn model_accounts(scenario: Scenario, seed: Int) -> List<(Text, Tally, Int)> {
+  instants = model.timeline(scenario)
+  var accounts = List<(Text, Tally, Int)>()
+  for id, task in scenario.tasks {
+    spread = model.spread(instants, [:user(id), :system(id)], scenario.tick)
+    accounts.push(("task {task.name}", model_total(scenario, id, seed), spread))
+  }
+
+  for id, irq in scenario.interrupts {
+    tally = model.tally(instants, :handler(id), scenario.tick, seed)
+    accounts.push(("irq {irq.name}", tally, model.spread(instants, [:handler(id)], scenario.tick)))
+  }
+
+  accounts
+}
+
+fn model_in_spreads(error: Int, spread: Int) -> Text {
+  if error == 0 { return "0.0sd" }
+  tenths = (error.abs() * 20 + spread) / (2 * spread)
+  "{if error > 0 { "+" } else { "-" }}{tenths / 10}.{tenths % 10}sd"
+}
+
+test "errors against chance are the model's" {
+  seed = each(0..100)
+  sampler = each(Sampler.all)
+  limits = each("0.5sd", "10%,0.5sd")
+  scenario = model.small_scenario(seed)
+  var expected = List<Text>()
+  for (name, tally, spread) in model_accounts(scenario, seed) {
+    (by_tick, by_random) = (tally.tick - tally.exact, tally.random - tally.exact)
+    error = (if sampler is :tick { by_tick } else { by_random }).abs()
+    verdict = match (limits == "0.5sd", error * 10 > tally.exact, error * 2 > spread) {
+      (true, _, true) | (false, true, true) => "over"
+      (false, true, false) => "unsure"
+      else => "within"
+    }
+
+    errors = "{model_in_spreads(by_tick, spread)} {model_in_spreads(by_random, spread)}"
+    expected.push("{name} {verdict} {spread} {errors}")
+  }
+
+  threshold = Threshold.read(limits) else panic("that's a threshold")
+  report = text(scenario, accounting.run(scenario, seed, 7, with_spreads: true), sampler, threshold)
+  if expected.is_empty() {
+    expect not report.contains("Errors against chance")
+  } else {
+    expect rows_under(report, "Errors against chance") == expected
+  }
+}
+
+test "an error in spreads keeps its sign, rounds halves away from zero and has no commas" {
+  expect in_spreads(0, each(0, 100)) == "0.0sd"
+  expect in_spreads(4, 100) == "+0.0sd" and in_spreads(-4, 100) == "-0.0sd"
+  expect in_spreads(25, 100) == "+0.3sd" and in_spreads(-25, 100) == "-0.3sd"
+  expect in_spreads(-nanos.longest, 1) == "-3153600000000000000.0sd"
+}
+
 test "every account is shown under its own name" {
   seed = each(0..100)
   scenario = model.small_scenario(seed)

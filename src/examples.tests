@@ -1,0 +1,183 @@
+// Whole reports that the owner gave as examples, from the real main on a simulated machine.
+import server/scenarios { CommandResult, run_command }
+import ./main as cputime
+
+fn expect_report(arguments: Str, input: Str, expected: Str) {
+  scenarios.run(cputime.main, autostart: false, () => {
+    expect run_command(arguments, input: input) == CommandResult { stdout: "{expected}\n" }
+  })
+}
+
+const rhythms = """
+  duration 4s
+  tick 4ms
+  task dodger every 4ms priority 1 user 2ms kernel 400us
+  task build user 7ms kernel 2ms
+  task shell every 97.3ms priority 2 user 300us
+  irq timer every 4ms from 3950us cost 30us
+  """
+
+test "the verdict is about the clock that's ranked" with scenarios {
+  expected = """
+    Simulated 4s with a tick every 4ms. Times are in milliseconds.
+
+    Overcharged under random sampling by more than 5% and 1.5sd
+    rank  task    exact  sampled    error  of exact
+       1  shell  12.600   28.000  +15.400   +122.2%
+
+    Escaped random sampling by more than 5% and 1.5sd: nobody
+
+    Errors against chance
+    account      verdict     spread     tick  random
+    task dodger  within   61.967733  -38.7sd  -0.5sd
+    task build   within   61.648816  +39.4sd  +0.5sd
+    task shell   over      6.834661   -0.1sd  +2.3sd
+    irq timer    unsure   10.913294   -2.7sd  -1.3sd
+
+    Processor time by each clock
+    account          exact       tick     random
+    task dodger  2,400.000      0.000  2,368.000
+    task build   1,557.400  3,988.000  1,588.000
+    task shell      12.600     12.000     28.000
+    irq timer       30.000      0.000     16.000
+    idle             0.000      0.000      0.000
+    total        4,000.000  4,000.000  4,000.000
+
+    User and system time, with the sampled shares scaled to the exact total
+    task    by              user      system
+    dodger  exact   2,000.000000  400.000000
+            tick    2,400.000000    0.000000
+            random  1,941.891892  458.108108
+    build   exact   1,211.400000  346.000000
+            tick    1,212.178937  345.221063
+            random  1,239.643325  317.756675
+    shell   exact      12.600000    0.000000
+            tick       12.600000    0.000000
+            random     12.600000    0.000000
+
+    Load averages over 1, 5 and 15 minutes: 0.00 0.00 0.00
+    """
+
+  expect_report("-t 1.50sd,5% --rank-by random --seed 17", rhythms, expected)
+}
+
+test "a limit in spreads alone leaves nobody unsure" with scenarios {
+  input = """
+    duration 40ms
+    tick 10ms
+    task a until 1ms user 2ms kernel 1ms sleep 1ms user 25ms
+    task late from 1s user 1ms
+    irq outer every 1s from 2ms cost 3ms
+    irq inner every 1s from 3ms cost 1ms priority 1
+    """
+
+  expected = """
+    Simulated 40ms with a tick every 10ms. Times are in milliseconds.
+
+    Overcharged under tick sampling by more than 0.3sd: nobody
+
+    Escaped tick sampling by more than 0.3sd: nobody
+
+    Errors against chance
+    account    verdict    spread    tick  random
+    task a     within   6.782329  +0.3sd  +0.3sd
+    task late  within   0.000000   0.0sd   0.0sd
+    irq outer  over     4.582575  -0.7sd  -0.7sd
+    irq inner  over     3.000000  -0.3sd  -0.3sd
+
+    Processor time by each clock
+    account    exact  tick  random
+    task a        28    30      30
+    task late      0     0       0
+    irq outer      3     0       0
+    irq inner      1     0       0
+    idle           8    10      10
+    total         40    40      40
+
+    User and system time, with the sampled shares scaled to the exact total
+    task  by      user  system
+    a     exact     27       1
+          tick      28       0
+          random    28       0
+    late  exact      0       0
+          tick       0       0
+          random     0       0
+
+    Load averages over 1, 5 and 15 minutes: 0.00 0.00 0.00
+    """
+
+  expect_report("-t 0.3sd", input, expected)
+}
+
+test "an error of exactly one spread, in a partial period" with scenarios {
+  input = """
+    duration 1500us
+    task busy user 1ms
+    """
+
+  expected = """
+    Simulated 1500us with a tick every 1ms. Times are in milliseconds.
+
+    Overcharged under tick sampling by more than 30% and 499us and 1sd: nobody
+
+    Escaped tick sampling by more than 30% and 499us and 1sd: nobody
+
+    Errors against chance
+    account    verdict  spread    tick  random
+    task busy  unsure    0.500  -1.0sd  +1.0sd
+
+    Processor time by each clock
+    account    exact   tick  random
+    task busy  1.500  1.000   2.000
+    idle       0.000  0.000   0.000
+    total      1.500  1.000   2.000
+
+    User and system time, with the sampled shares scaled to the exact total
+    task  by       user  system
+    busy  exact   1.500   0.000
+          tick    1.500   0.000
+          random  1.500   0.000
+
+    Load averages over 1, 5 and 15 minutes: 0.00 0.00 0.00
+    """
+
+  expect_report("-t 1sd,499us,30%", input, expected)
+}
+
+test "a spread of years is exact" with scenarios {
+  input = """
+    duration 36500d
+    tick 12000d
+    task a from 1ns until 2ns user 20000d
+    """
+
+  expected = """
+    Simulated 36500d with a tick every 12000d. Times are in milliseconds.
+
+    Overcharged under tick sampling by more than 0.7sd: nobody
+
+    Escaped tick sampling by more than 0.7sd
+    rank  task              exact            sampled             error  of exact
+       1  a     1,728,000,000,000  1,036,800,000,000  -691,200,000,000    -40.0%
+
+    Errors against chance
+    account  verdict                  spread    tick  random
+    task a   over     488,752,207,156.141649  -1.4sd  +0.7sd
+
+    Processor time by each clock
+    account              exact               tick             random
+    task a   1,728,000,000,000  1,036,800,000,000  2,073,600,000,000
+    idle     1,425,600,000,000  2,073,600,000,000  1,036,800,000,000
+    total    3,153,600,000,000  3,110,400,000,000  3,110,400,000,000
+
+    User and system time, with the sampled shares scaled to the exact total
+    task  by                   user  system
+    a     exact   1,728,000,000,000       0
+          tick    1,728,000,000,000       0
+          random  1,728,000,000,000       0
+
+    Load averages over 1, 5 and 15 minutes: 0.00 0.00 0.00
+    """
+
+  expect_report("-t 0.7sd --interval 36500d", input, expected)
+}
