@@ -17,6 +17,52 @@ const rhythms = """
   irq timer every 4ms from 3950us cost 30us
   """
 
+test "a dodger is over, and a light handler is unsure" with scenarios {
+  expected = """
+    Simulated 4s with a tick every 4ms. Times are in milliseconds.
+
+    Overcharged under tick sampling by more than 5% and 3sd
+    rank  task       exact    sampled       error  of exact
+       1  build  1,557.400  3,988.000  +2,430.600   +156.1%
+
+    Escaped tick sampling by more than 5% and 3sd
+    rank  task    exact  sampled   error  of exact
+       1  dodger  2,400        0  -2,400   -100.0%
+
+    Errors against chance
+    account      verdict     spread     tick  random
+    task dodger  over     61.967733  -38.7sd  +0.5sd
+    task build   over     61.648816  +39.4sd  -0.4sd
+    task shell   within    6.834661   -0.1sd  +0.5sd
+    irq timer    unsure   10.913294   -2.7sd  -0.9sd
+
+    Processor time by each clock
+    account          exact       tick     random
+    task dodger  2,400.000      0.000  2,432.000
+    task build   1,557.400  3,988.000  1,532.000
+    task shell      12.600     12.000     16.000
+    irq timer       30.000      0.000     20.000
+    idle             0.000      0.000      0.000
+    total        4,000.000  4,000.000  4,000.000
+
+    User and system time, with the sampled shares scaled to the exact total
+    task    by              user      system
+    dodger  exact   2,000.000000  400.000000
+            tick    2,400.000000    0.000000
+            random  1,930.263158  469.736842
+    build   exact   1,211.400000  346.000000
+            tick    1,212.178937  345.221063
+            random  1,248.359792  309.040208
+    shell   exact      12.600000    0.000000
+            tick       12.600000    0.000000
+            random     12.600000    0.000000
+
+    Load averages over 1, 5 and 15 minutes: 0.00 0.00 0.00
+    """
+
+  expect_report("", rhythms, expected)
+}
+
 test "the verdict is about the clock that's ranked" with scenarios {
   expected = """
     Simulated 4s with a tick every 4ms. Times are in milliseconds.

@@ -20,7 +20,10 @@ data Options {
   // the scenario, or else standard input
   file: cli.FileOrDash?,
   // flag errors over all of these limits: a percentage, a time, a number of spreads
-  threshold: Threshold = Threshold { share: 5 * ranking.one_percent },
+  threshold: Threshold = Threshold {
+    share: 5 * ranking.one_percent,
+    spreads: 3 * ranking.one_spread,
+  },
   // whose errors are ranked
   rank_by: Sampler = :tick,
   // chooses the random samples

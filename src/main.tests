@@ -4,6 +4,7 @@ import ./model
 
 const dodge: [u8] = embed "../examples/dodge.txt"
 const dodge_report: [u8] = embed "../test/dodge.out"
+const dodge_5_percent_report: [u8] = embed "../test/dodge_5_percent.out"
 
 fn with_tool(scene: fn()) {
   scenarios.run(main, autostart: false, files: [("dodge", dodge.utf8_lossy())], scene)
@@ -15,6 +16,31 @@ test "the README's example, from a file or from standard input" with scenarios {
     expect run_command("dodge") == expected
     expect run_command("", input: dodge.utf8_lossy()) == expected
     expect run_command("-", input: "\u{feff}{dodge.utf8_lossy()}") == expected
+  })
+}
+
+test "a percentage alone gives a report with no spreads" with scenarios {
+  with_tool(() => {
+    expect run_command("dodge -t 5%")
+      == CommandResult { stdout: dodge_5_percent_report.utf8_lossy() }
+  })
+}
+
+test "by default, only the tasks in rhythm with the tick stand out from many light ones"
+    with scenarios {
+  var input = "duration 10s\ntask dodger every 1ms priority 1 user 100us\n"
+  for id in 0..40 {
+    input.add("task light{id} every {50_000_017 + 1_234_567 * id}ns user 100us\n")
+  }
+
+  with_tool(() => {
+    report = run_command("", input: input).stdout
+
+    // light0 wakes every 50.000017ms, so it's always just after a tick. light27 wakes every
+    // 83.333326ms, so every third time is just before one.
+    for row in ["1  dodger ", "2  light0 ", "1  light27 "] { expect report.contains(row) }
+    expect report.count("  light") == 2
+    expect run_command("-t 5%", input: input).stdout.count("  light") > 20
   })
 }
 
@@ -32,7 +58,7 @@ test "the threshold and the sampler decide who is flagged" with scenarios {
     expect run_command("-t 900ms", input: input).stdout
       .contains("Escaped tick sampling by more than 900ms: nobody")
     expect run_command("--rank-by random", input: input).stdout
-      .contains("Escaped random sampling by more than 5%: nobody")
+      .contains("Escaped random sampling by more than 5% and 3sd: nobody")
   })
 }
 

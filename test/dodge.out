@@ -1,12 +1,20 @@
 Simulated 1m with a tick every 1ms. Times are in milliseconds.
 
-Overcharged under tick sampling by more than 5%
+Overcharged under tick sampling by more than 5% and 3sd
 rank  task        exact     sampled        error  of exact
    1  build  13,433.100  53,019.000  +39,585.900   +294.7%
 
-Escaped tick sampling by more than 5%
+Escaped tick sampling by more than 5% and 3sd
 rank  task     exact  sampled    error  of exact
    1  dodger  39,977      438  -39,539    -98.9%
+
+Errors against chance
+account      verdict      spread      tick  random
+task dodger  over     109.916392  -359.7sd  -0.9sd
+task build   over     100.322117  +394.6sd  +1.1sd
+task shell   within    18.441699    -2.4sd  +1.0sd
+irq disk     within    47.700262    -0.0sd  +0.0sd
+irq net      within    41.926841    -0.0sd  -0.8sd
 
 Processor time by each clock
 account           exact        tick      random
