@@ -190,6 +190,57 @@ test "an error of exactly one spread, in a partial period" with scenarios {
   expect_report("-t 1sd,499us,30%", input, expected)
 }
 
+test "handlers are ranked among the tasks, and after them in a tie" with scenarios {
+  input = """
+    duration 100ms
+    irq early every 1ms cost 200us
+    irq timer every 1ms from 900us cost 100us
+    task twin every 1ms from 200us user 200us
+    task small every 1ms from 400us user 50us
+    task big every 1ms from 500us user 300us
+    """
+
+  expected = """
+    Simulated 100ms with a tick every 1ms. Times are in milliseconds.
+
+    Overcharged under tick sampling by more than 50% and 5ms
+    rank  task       exact  sampled  error  of exact
+       1  irq timer     10      100    +90   +900.0%
+
+    Escaped tick sampling by more than 50% and 5ms
+    rank  task       exact  sampled  error  of exact
+       1  big           30        0    -30   -100.0%
+       2  twin          20        0    -20   -100.0%
+       3  irq early     20        0    -20   -100.0%
+
+    Processor time by each clock
+    account     exact  tick  random
+    task twin      20     0      23
+    task small      5     0       7
+    task big       30     0      31
+    irq early      20     0      18
+    irq timer      10   100       9
+    idle           15     0      12
+    total         100   100     100
+
+    User and system time, with the sampled shares scaled to the exact total
+    task   by      user  system
+    twin   exact     20       0
+           tick      20       0
+           random    20       0
+    small  exact      5       0
+           tick       5       0
+           random     5       0
+    big    exact     30       0
+           tick      30       0
+           random    30       0
+
+    Load averages over 1, 5 and 15 minutes: 0.00 0.00 0.00
+    """
+
+  expect_report("--rank-irqs -t 5ms,50%", input, expected)
+}
+
 test "a spread of years is exact" with scenarios {
   input = """
     duration 36500d
@@ -226,4 +277,45 @@ test "a spread of years is exact" with scenarios {
     """
 
   expect_report("-t 0.7sd --interval 36500d", input, expected)
+}
+
+test "a century of one task with a short tick" with scenarios {
+  input = """
+    duration 36500d
+    tick 10us
+    task a from 3us until 4us user 36000d
+    irq timer every 1d from 9us cost 1us
+    """
+
+  expected = """
+    Simulated 36500d with a tick every 10us. Times are in milliseconds.
+
+    Overcharged under tick sampling by more than 5% and 3sd
+    rank  task        exact  sampled     error  of exact
+       1  irq timer  36.500  365.000  +328.500   +900.0%
+
+    Escaped tick sampling by more than 5% and 3sd: nobody
+
+    Errors against chance
+    account    verdict    spread      tick  random
+    task a     within   0.569252  -569.2sd  +1.9sd
+    irq timer  over     0.573149  +573.1sd  -1.9sd
+
+    Processor time by each clock
+    account                    exact                   tick                 random
+    task a     3,110,400,000,000.000  3,110,399,999,675.990  3,110,400,000,001.090
+    irq timer                 36.500                365.000                 35.410
+    idle          43,199,999,963.500     43,199,999,959.010     43,199,999,963.500
+    total      3,153,600,000,000.000  3,153,600,000,000.000  3,153,600,000,000.000
+
+    User and system time, with the sampled shares scaled to the exact total
+    task  by                   user  system
+    a     exact   3,110,400,000,000       0
+          tick    3,110,400,000,000       0
+          random  3,110,400,000,000       0
+
+    Load averages over 1, 5 and 15 minutes: 0.00 0.00 0.00
+    """
+
+  expect_report("--rank-irqs --interval 36500d", input, expected)
 }

@@ -29,6 +29,9 @@ pub type Ledger {
   // Sampling never bills a task for a mode that it hasn't run in.
   claim every task in @tasks { is_earned(task.user) and is_earned(task.system) }
 
+  // Nor does it bill a handler that hasn't run.
+  claim every handler in @handlers { is_earned(handler) }
+
 spec fn is_earned(tally: Tally) -> Bool {
   tally.exact > 0 or (tally.tick == 0 and tally.random == 0)
 }

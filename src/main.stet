@@ -26,6 +26,8 @@ data Options {
   },
   // whose errors are ranked
   rank_by: Sampler = :tick,
+  // rank interrupt handlers among the tasks
+  rank_irqs: Bool,
   // chooses the random samples
   seed: Int = 1,
   // how often user and system times are read
@@ -38,6 +40,7 @@ Options is cli.Cli {
   file as "FILE",
   threshold as "-t --threshold ERROR",
   rank_by as "--rank-by",
+  rank_irqs as "--rank-irqs",
   interval as "--interval TIME"
 }
 
@@ -61,7 +64,7 @@ fn print_accounts(scenario: Scenario, options: Options) {
     } else {
       with_spreads = options.threshold.spreads is not none
       accounts = accounting.run(scenario, options.seed, interval, with_spreads)
-      print(report.text(scenario, accounts, options.rank_by, options.threshold))
+      print(report.text(scenario, accounts, options.rank_by, options.threshold, options.rank_irqs))
     }
   })
 }

@@ -117,12 +117,20 @@ test "every option reaches the report" with scenarios {
         Threshold { share: 1000 * seed, time: 1, spreads: 5000 },
       ][seed / 6 % 3]
       accounts = accounting.run(input, seed, interval, with_spreads: true)
-      expected = report.text(input, accounts, sampler, threshold)
+      ranks_irqs = seed % 5 < 2
+      expected = report.text(input, accounts, sampler, threshold, ranks_irqs)
       arguments = "--seed {seed} --interval {interval}ns --rank-by {sampler.name} -t {threshold}"
+        + if ranks_irqs { " --rank-irqs" } else { "" }
       expect run_command(arguments, input: model.file_of(input))
         == CommandResult { stdout: expected }
     }
   )
+}
+
+test "the options for the rankings leave the history alone" with scenarios {
+  with_tool(() => {
+    expect run_command("dodge --history --rank-irqs -t 1ms,2sd") == run_command("dodge --history")
+  })
 }
 
 test "readings are a second apart unless an interval is given" with scenarios {

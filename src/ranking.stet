@@ -1,4 +1,4 @@
-// Finds the tasks that sampling overcharged, and those that escaped it.
+// Finds the tasks and handlers that sampling overcharged, and those that escaped it.
 import ./clocks { Charge, Tally }
 import ./nanos { Nanos }
 
@@ -64,21 +64,22 @@ fn Usage.sampled(self, sampler: Sampler) -> Charge {
 
 pub fn Usage.error(self, sampler: Sampler) -> Int { @sampled(sampler) - @tally.exact }
 
-pub data Finding { task: Size, exact: Nanos, sampled: Charge }
+// `account` is a position in the usages that were ranked.
+pub data Finding { account: Size, exact: Nanos, sampled: Charge }
 
 pub fn Finding.error(self) -> Int { @sampled - @exact }
 
-// The flagged tasks. Each list has the largest error first, and ties in the file's order.
+// The flagged accounts. Each list has the largest error first, and ties in the order given.
 pub data Ranking { overcharged: List<Finding>, escaped: List<Finding> }
 
 pub fn rank(usages: [Usage], sampler: Sampler, threshold: Threshold) -> Ranking {
   claim every found in result.overcharged + result.escaped {
-    is_true_of(found, usages, sampler) and is_over(usages[found.task], sampler, threshold)
+    is_true_of(found, usages, sampler) and is_over(usages[found.account], sampler, threshold)
   }
 
   // Nobody whose error is over the threshold is left out.
-  claim every task, usage in usages {
-    found = Finding { task, exact: usage.tally.exact, sampled: charged(usage.tally, sampler) }
+  claim every account, usage in usages {
+    found = Finding { account, exact: usage.tally.exact, sampled: charged(usage.tally, sampler) }
     not is_over(usage, sampler, threshold)
       or result.overcharged.has(found)
       or result.escaped.has(found)
@@ -86,19 +87,19 @@ pub fn rank(usages: [Usage], sampler: Sampler, threshold: Threshold) -> Ranking 
 
   claim is_in_rank_order(result.overcharged) and is_in_rank_order(result.escaped)
 
-  // No task is listed twice, whether in one list or in both.
-  claim is_each_task_once(result.overcharged + result.escaped)
+  // Nobody is listed twice, whether in one list or in both.
+  claim is_each_account_once(result.overcharged + result.escaped)
 
-  // Whatever the threshold, a task that was charged correctly isn't accused.
+  // Whatever the threshold, an account that was charged correctly isn't accused.
   claim every found in result.overcharged { found.sampled > found.exact }
   claim every found in result.escaped { found.sampled < found.exact }
 
-  findings = List.filled_by(usages.size, task => {
-    usage = usages[task]
-    Finding { task, exact: usage.tally.exact, sampled: usage.sampled(sampler) }
+  findings = List.filled_by(usages.size, account => {
+    usage = usages[account]
+    Finding { account, exact: usage.tally.exact, sampled: usage.sampled(sampler) }
   })
 
-  flagged = findings.filter(found => threshold.judge(usages[found.task], sampler) is :over)
+  flagged = findings.filter(found => threshold.judge(usages[found.account], sampler) is :over)
   Ranking {
     overcharged: flagged.filter(found => found.error() > 0).sorted_by(found => -found.error()),
     escaped: flagged.filter(found => found.error() < 0).sorted_by(found => found.error()),
@@ -147,7 +148,7 @@ spec fn error_size(tally: Tally, sampler: Sampler) -> Int {
   (charged(tally, sampler) - tally.exact).abs()
 }
 
-// The largest error comes first, and ties are in the file's order.
+// The largest error comes first, and ties are in the order given.
 spec fn is_in_rank_order(findings: [Finding]) -> Bool {
   every later in 0..findings.size {
     every earlier in 0..later { outranks(findings[earlier], findings[later]) }
@@ -157,12 +158,12 @@ spec fn is_in_rank_order(findings: [Finding]) -> Bool {
 spec fn outranks(a: Finding, b: Finding) -> Bool {
   a_error = (a.sampled - a.exact).abs()
   b_error = (b.sampled - b.exact).abs()
-  a_error > b_error or (a_error == b_error and a.task < b.task)
+  a_error > b_error or (a_error == b_error and a.account < b.account)
 }
 
-spec fn is_each_task_once(findings: [Finding]) -> Bool {
+spec fn is_each_account_once(findings: [Finding]) -> Bool {
   every later in 0..findings.size {
-    every earlier in 0..later { findings[earlier].task != findings[later].task }
+    every earlier in 0..later { findings[earlier].account != findings[later].account }
   }
 }
 
@@ -174,7 +175,7 @@ spec fn charged(tally: Tally, sampler: Sampler) -> Charge {
 }
 
 spec fn is_true_of(finding: Finding, usages: [Usage], sampler: Sampler) -> Bool {
-  finding.task < usages.size
-    and finding.exact == usages[finding.task].tally.exact
-    and finding.sampled == charged(usages[finding.task].tally, sampler)
+  finding.account < usages.size
+    and finding.exact == usages[finding.account].tally.exact
+    and finding.sampled == charged(usages[finding.account].tally, sampler)
 }

@@ -7,7 +7,7 @@ fn flagged(
   usages =
     times.map(((exact, tick)) => Usage { tally: Tally { exact, tick, random: exact }, spread })
   ranking = rank(usages, :tick, Threshold.read(threshold) else panic("that's a threshold"))
-  (ranking.overcharged.map(found => found.task), ranking.escaped.map(found => found.task))
+  (ranking.overcharged.map(found => found.account), ranking.escaped.map(found => found.account))
 }
 
 test "an error that equals the threshold isn't flagged" {
@@ -64,7 +64,7 @@ test "the random samples can be judged instead" {
   ranking =
     rank([Usage { tally: Tally { exact: 9, tick: 0, random: 10 } }], :random, Threshold { time: 0 })
   expect ranking
-    == Ranking { overcharged: [Finding { task: 0, exact: 9, sampled: 10 }], escaped: [] }
+    == Ranking { overcharged: [Finding { account: 0, exact: 9, sampled: 10 }], escaped: [] }
 }
 
 test "a threshold reads back" (threshold: Threshold) {

@@ -7,14 +7,20 @@ import ./ranking { Finding, Sampler, Threshold, Usage }
 import ./scenario { Scenario }
 import ./time_table { Cell }
 
-pub fn text(scenario: Scenario, accounts: Accounts, sampler: Sampler, threshold: Threshold) -> Text
-    uses nothing {
+pub fn text(
+  scenario: Scenario,
+  accounts: Accounts,
+  sampler: Sampler,
+  threshold: Threshold,
+  ranks_irqs: Bool = false,
+) -> Text uses nothing {
   // What's ranked is each task's user and system time together, by the rule that was asked for.
   claim ranking.rank called
   claim before ranking.rank(ranked, ranked_by, limit) {
     ranked_by == sampler
       and limit == threshold
-      and ranked.size == accounts.ledger.tasks.size
+      and ranked.size
+        == accounts.ledger.tasks.size + if ranks_irqs { accounts.ledger.handlers.size } else { 0 }
       and every id, task in accounts.ledger.tasks {
         ranked[id].tally.exact == task.user.exact + task.system.exact
           and ranked[id].tally.tick == task.user.tick + task.system.tick
@@ -23,10 +29,11 @@ pub fn text(scenario: Scenario, accounts: Accounts, sampler: Sampler, threshold:
   }
 
   usages = usages_of(accounts)
+  candidates = if ranks_irqs { usages[..] } else { usages[..accounts.ledger.tasks.size] }
   var sections: List<Text> = [
     "Simulated {nanos.text(scenario.duration)} with a tick every {nanos.text(scenario.tick)}. "
       + "Times are in milliseconds.\n",
-    ranking_section(scenario, usages[..scenario.tasks.size], sampler, threshold),
+    ranking_section(scenario, candidates, sampler, threshold),
   ]
 
   if threshold.spreads is not none and usages.size > 0 {
@@ -71,9 +78,10 @@ fn findings_table(title: Str, findings: [Finding], scenario: Scenario) -> Text {
 
   var rows = List<List<Cell>>()
   for index, found in findings {
+    name = scenario.tasks.get(found.account)?.name else account_name(scenario, found.account)
     rows.push([
       :figure("{index + 1}"),
-      :label(scenario.tasks[found.task].name),
+      :label(name),
       :time(found.exact),
       :time(found.sampled),
       :difference(found.error()),
@@ -86,7 +94,7 @@ fn findings_table(title: Str, findings: [Finding], scenario: Scenario) -> Text {
 
 fn percent_error(found: Finding) -> Text {
   tenths = (i128(found.error().abs()) * 1000).div_round(found.exact, :half_up)
-    else panic("a task that never ran is never sampled, and so has no error")
+    else panic("an account that never ran is never sampled, and so has no error")
   "{time_table.sign(found.error())}{tenths / 10}.{tenths % 10}%"
 }
 

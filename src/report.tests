@@ -28,36 +28,6 @@ fn model_total(scenario: Scenario, id: Size, seed: Int) -> Tally {
   }
 }
 
-test "the rankings have the model's tasks, in its order" {
-  seed = each(0..100)
-  sampler = each(Sampler.all)
-  scenario = model.small_scenario(seed)
-  percent = [0, 10, 50][seed % 3]
-  limits = each("{percent}%", "{percent}% and 2ns and 0.5sd")
-  threshold = Threshold.read(limits.replace(" and ", ",")) else panic("that's a threshold")
-  accounts = accounting.run(scenario, seed, 7, with_spreads: true)
-  report = text(scenario, accounts, sampler, threshold)
-
-  for (title, direction, sign) in [("Overcharged under", 1, "+"), ("Escaped", -1, "-")] {
-    var flagged = List<(Int, Int, Text)>()
-    for id, task in scenario.tasks {
-      total = model_total(scenario, id, seed)
-      sampled = if sampler is :tick { total.tick } else { total.random }
-      error = (sampled - total.exact) * direction
-      if error * 100 <= total.exact * percent { continue }
-      spread = model.spread(model.timeline(scenario), [:user(id), :system(id)], scenario.tick)
-      if limits.ends_with("sd") and (error <= 2 or 2 * error <= spread) { continue }
-      tenths = (error * 2000 + total.exact) / (2 * total.exact)
-      share = "{sign}{tenths / 10}.{tenths % 10}%"
-      flagged.push((-error, id, "{task.name} {total.exact} {sampled} {sign}{error} {share}"))
-    }
-
-    flagged.sort()
-    expect rows_under(report, "{title} {sampler.name} sampling by more than {limits}")
-      == List.filled_by(flagged.size, index => "{index + 1} {flagged[index].2}")
-  }
-}
-
 // Returns each task's and handler's name in the accounts, its total and its spread.
 fn model_accounts(scenario: Scenario, seed: Int) -> List<(Text, Tally, Int)> {
   instants = model.timeline(scenario)
@@ -73,6 +43,38 @@ fn model_accounts(scenario: Scenario, seed: Int) -> List<(Text, Tally, Int)> {
   }
 
   accounts
+}
+
+test "the rankings have the model's tasks and handlers, in its order" {
+  seed = each(0..100)
+  sampler = each(Sampler.all)
+  scenario = model.small_scenario(seed)
+  percent = [0, 10, 50][seed % 3]
+  limits = each("{percent}%", "{percent}% and 2ns and 0.5sd")
+  threshold = Threshold.read(limits.replace(" and ", ",")) else panic("that's a threshold")
+  accounts = accounting.run(scenario, seed, 7, with_spreads: true)
+  ranks_irqs = each(false, true)
+  report = text(scenario, accounts, sampler, threshold, ranks_irqs)
+  expected = model_accounts(scenario, seed)
+
+  for (title, direction, sign) in [("Overcharged under", 1, "+"), ("Escaped", -1, "-")] {
+    var flagged = List<(Int, Int, Text)>()
+    for id, (account, total, spread) in expected {
+      if account.starts_with("irq ") and not ranks_irqs { continue }
+      sampled = if sampler is :tick { total.tick } else { total.random }
+      error = (sampled - total.exact) * direction
+      if error * 100 <= total.exact * percent { continue }
+      if limits.ends_with("sd") and (error <= 2 or 2 * error <= spread) { continue }
+      tenths = (error * 2000 + total.exact) / (2 * total.exact)
+      share = "{sign}{tenths / 10}.{tenths % 10}%"
+      name = account.trim_prefix("task ")
+      flagged.push((-error, id, "{name} {total.exact} {sampled} {sign}{error} {share}"))
+    }
+
+    flagged.sort()
+    expect rows_under(report, "{title} {sampler.name} sampling by more than {limits}")
+      == List.filled_by(flagged.size, index => "{index + 1} {flagged[index].2}")
+  }
 }
 
 fn model_in_spreads(error: Int, spread: Int) -> Text {
