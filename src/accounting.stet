@@ -30,6 +30,11 @@ pub type Accounts {
     @unread.has(id) or adds_up(@readings[id], exact_time(@ledger.tasks[id]))
   }
 
+  // The variances have been given every charge that the ledger has.
+  claim if @variances is some(variances) {
+    variances.now == @ledger.total.exact and spread.has_period_start(@ledger.total, variances.tick)
+  }
+
 spec fn exact_time(task: TaskTally) -> Int { task.user.exact + task.system.exact }
 
 spec fn adds_up(reading: Reading, exact: Int) -> Bool {
@@ -78,6 +83,18 @@ pub fn run_and_watch<E>(
   // The clocks have the scenario's tick and the given seed.
   claim before Clocks.new(tick, clock_seed) { tick == scenario.tick and clock_seed == seed }
 
+  // Any variances have that tick too, and are charged as the ledger is.
+  claim if succeeds {
+    result.variances?.tick == if with_spreads { some(scenario.tick) } else { none }
+  }
+
+  claim before Variances.charge(_, owner, _, end) {
+    last Machine.next_span returned some(span)
+      and owner == span.owner
+      and last Clocks.read returned reading
+      and reading == end
+  }
+
   // What's charged is what the clocks have just read.
   claim before Ledger.charge(_, _, now) { last Clocks.read returned reading and reading == now }
 
@@ -111,10 +128,14 @@ pub fn run_and_watch<E>(
   var processor = Machine.new(scenario), next_reading: Int = interval
   while processor.next_span() is some(span) {
     invariant accounts.now() == processor.now and processor.duration == scenario.duration
+    invariant clocks.tick == scenario.tick
+      and accounts.variances?.tick == if with_spreads { some(scenario.tick) } else { none }
     invariant are_snapshots_behind(accounts.readings) and accounts.load.is_up_to(accounts.now())
 
     while accounts.now() < span.end {
       invariant span.start <= accounts.now() <= span.end
+      invariant clocks.tick == scenario.tick
+        and accounts.variances?.tick == if with_spreads { some(scenario.tick) } else { none }
       invariant span.owner.task() is not none
         or accounts.now() == span.start
         or accounts.now() == span.end
@@ -163,9 +184,11 @@ pub fn Accounts.now(self) -> Nanos { @ledger.total.exact }
 
 fn Accounts.charge(edit self, owner: Owner, now: Tally) {
   proved require now.exact > @ledger.total.exact
+  proved require if @variances is some(variances) { spread.has_period_start(now, variances.tick) }
 
   claim @readings == old @readings and @ledger.total == now
   claim if owner.task() is none { @unread == old @unread }
+  claim @variances?.tick == (old @variances)?.tick
 
   if owner.task() is some(id) and @readings[id].is_current(@ledger.tasks[id]) { @unread.push(id) }
   if edit @variances is some(variances) { variances.charge(owner, @ledger.total, now) }
@@ -174,6 +197,7 @@ fn Accounts.charge(edit self, owner: Owner, now: Tally) {
 
 fn Accounts.take_reading<E>(edit self, on_reading: fn(Snapshot) fails E) {
   claim @is_settled() and @ledger == old @ledger and @load == old @load
+  claim identical(@variances, old @variances)
   claim if succeeds { @unread.is_empty() }
   claim every id in 0..@readings.size { has_not_fallen((old @readings)[id], @readings[id]) }
 

@@ -39,6 +39,7 @@ pub fn Clocks.new(tick: Length, seed: Int) -> Clocks {
 pub fn Clocks.read(edit self, now: Nanos) -> Tally {
   claim result.exact == now
   claim result.tick == now / @tick * @tick
+  claim result.tick % @tick == 0 and result.tick <= now < result.tick + @tick
   claim result.random == result.tick or result.random == result.tick + @tick
 
   // The random clock charges a period once its sample has passed, whatever was read before.

@@ -28,6 +28,24 @@ pub fn text(
       }
   }
 
+  // Any handlers come after the tasks, and each account has its own spread.
+  claim before ranking.rank(ranked, _, _) {
+    tasks = accounts.ledger.tasks.size
+    every id, usage in ranked {
+      (id < tasks or usage.tally == accounts.ledger.handlers[id - tasks])
+        and if accounts.variances is some(variances) {
+          usage.spread == (variances.tasks + variances.handlers)[id].spread()
+        } else {
+          true
+        }
+    }
+  }
+
+  // The verdicts go by the same rule as the ranking, and the same figures.
+  claim before Threshold.judge(limit, usage, judged_by) {
+    limit == threshold and judged_by == sampler and usages_of(accounts).has(usage)
+  }
+
   usages = usages_of(accounts)
   candidates = if ranks_irqs { usages[..] } else { usages[..accounts.ledger.tasks.size] }
   var sections: List<Text> = [
