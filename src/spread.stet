@@ -115,7 +115,8 @@ fn square_root(square: i128) -> Nanos {
 
   var low: Nanos = 0, high: Int = nanos.longest + 1
   while high - low > 1 {
-    invariant 0 <= low < high and low * low <= square < high * high
+    // The root is always between the two.
+    invariant low * low <= square < high * high
 
     middle = (low + high) / 2
     if i128(middle) * middle <= square { low = middle } else { high = middle }

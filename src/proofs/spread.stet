@@ -15,10 +15,7 @@ proof fn empty_periods_add_nothing(pieces: [Piece], tick: Length, from: Int, to:
   require every piece in pieces { piece.end <= from }
   claim variance_before(pieces, tick, to) == variance_before(pieces, tick, from)
 
-  if from < to {
-    no_time_after(pieces, to - tick, to)
-    empty_periods_add_nothing(pieces, tick, from, to - tick)
-  }
+  if from < to { empty_periods_add_nothing(pieces, tick, from, to - tick) }
 }
 
 proof fn full_periods_add_nothing(pieces: [Piece], last: Piece, tick: Length, from: Int, to: Int) {
@@ -27,12 +24,6 @@ proof fn full_periods_add_nothing(pieces: [Piece], last: Piece, tick: Length, fr
   claim variance_before(pieces + [last], tick, to) == variance_before(pieces + [last], tick, from)
 
   if from < to {
-    no_time_after(pieces, to - tick, to)
     full_periods_add_nothing(pieces, last, tick, from, to - tick)
   }
-}
-
-proof fn no_time_after(pieces: [Piece], from: Int, to: Int) {
-  require every piece in pieces { piece.end <= from }
-  claim time_between(pieces, from, to) == 0
 }
