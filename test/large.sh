@@ -29,6 +29,24 @@ END
 expect_line 'task daily 36,500,000 36,500,000 36,500,000'
 expect_line 'Load averages over 1, 5 and 15 minutes: 0.00 0.00 0.00'
 
+# The spreads of a busy hour: 3.6 million periods of 900us * 100us each.
+"$PROGRAM" --rank-irqs > out <<END
+duration 1h
+task dodger every 1ms user 800us kernel 100us
+irq timer every 1ms from 900us cost 100us
+END
+expect_line ' 1 irq timer 360,000 3,600,000 +3,240,000 +900.0%'
+grep -q '^task dodger  *over  *569.209978  *-5692.1sd ' out
+grep -q '^irq timer  *over  *569.209978  *+5692.1sd ' out
+
+# A century of one task with a short tick. Only its first period is partial, with 9ns * 1ns.
+"$PROGRAM" --interval 36500d > out <<END
+duration 36500d
+tick 10ns
+task busy from 1ns user 36500d
+END
+grep -q '^task busy  *within  *0.000003  *+0.3sd ' out
+
 # A storm raises ten million interrupts in 10ms, and each is served once in the seconds after it.
 "$PROGRAM" > out <<END
 duration 20s
@@ -40,3 +58,4 @@ expect_line 'irq storm 10,000 10,000 10,000'
 awk 'BEGIN { print "duration 1000s"; for (i = 0; i < 100000; i++) print "task t" i " user 1h" }' > wide
 "$PROGRAM" wide > out
 [ "$(grep -c '^task t[0-9]*  *10  *10  *10$' out)" = 100000 ]
+[ "$(grep -c '^task t[0-9]*  *within  *0  *0.0sd  *0.0sd$' out)" = 100000 ]
