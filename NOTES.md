@@ -5,7 +5,9 @@ None.
 
 ## Rules that must always hold
 1. A task's adjusted user time and adjusted system time never go down from one reading to the next.
-2. A task's adjusted user and system times add up to its exact running time.
+   Nor do its user and system columns in the history, in any unit.
+2. A task's adjusted user and system times add up to its exact running time. In the history, each
+   clock's two columns add up to the `exact` column, in any unit.
 3. Every nanosecond is charged exactly once: to one task, to one interrupt handler, or to idle.
 4. While interrupts are nested, only the innermost handler is charged.
 5. A task, or a handler under `--rank-irqs`, is ranked once if its sampling error is over every
@@ -16,6 +18,9 @@ None.
 8. No clock runs backward, and sampling never bills a task or a handler that hasn't run.
 9. A spread depends only on how much exact time the task or handler had in each tick period, and
    never on the seed, the reading interval, or the pieces that the time came in.
+10. Without `--unit`, or with `--unit 1ns`, the history has the run's own times, in nanoseconds.
+11. The unit changes only how times are shown. The run, its samples, and the history's lines and
+    their order are the same with any unit.
 
 ## Other rules
 - There is one processor with fixed priorities, as under Linux's `SCHED_RR`.
@@ -39,6 +44,13 @@ None.
   `irq NAME`, but have verdicts even without it. Idle is never ranked, and has no spread.
 - The scaled system time is rounded down. A task gets user time for what it runs before a sample
   first finds it, even if it only runs in the kernel, and by rule 1 it keeps that time.
+- Under `--unit`, `time` and `exact` are rounded down. A user or system time is its figure rounded
+  down, or one unit either side of that, but never above its figure rounded up. So zero stays 0, and
+  a clock's two times are just converted if both are whole units.
+- Within that, the system time is rounded down and the user time is the rest of `exact`. If either
+  would then fall below the task's previous line, it stands still, and the other is the rest.
+- A task that has run since the last reading gets its line even if it ran for less than a unit, so
+  lines can repeat. `--unit` without `--history` is a wrong option, even if it's `1ns`.
 - A spread is the square root of the sum of x × (T − x) over the tick periods, rounded down to a
   nanosecond. T is the whole tick, even in a last, partial period, and x is the account's exact time
   in the period, user and kernel together. Errors are compared with that rounded spread, exactly.
