@@ -27,10 +27,17 @@ pub fn Adjusted.update(edit self, sampled: Sampled, exact: Nanos) {
     (@system - system_share(sampled, exact)).abs() <= (other - system_share(sampled, exact)).abs()
   }
 
-  // New samples can shift the ratio so far that one share would shrink. That share then stands
-  // still, and the other gets all of the new time.
-  system = system_share(sampled, exact).clamp(@system, exact - @user)
-  self = Adjusted { user: exact - system, system }
+  @grow_to(exact, system_share(sampled, exact))
+}
+
+// Splits a new total, with as near to `wanted_system` as it can. The wanted split can shift so far
+// that one share would shrink. That share then stands still, and the other gets all of the new
+// time.
+pub fn Adjusted.grow_to(edit self, total: Nanos, wanted_system: Nanos) {
+  require total >= @user + @system
+
+  system = wanted_system.clamp(@system, total - @user)
+  self = Adjusted { user: total - system, system }
 }
 
 // Returns the part of `exact` that the samples say was spent in the kernel, rounded down. A task
