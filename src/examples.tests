@@ -1,4 +1,4 @@
-// Whole reports that the owner gave as examples, from the real main on a simulated machine.
+// Reports and histories that the owner gave as examples, from the real main on a simulated machine.
 import server/scenarios { CommandResult, run_command }
 import ./main as cputime
 
@@ -318,4 +318,78 @@ test "a century of one task with a short tick" with scenarios {
     """
 
   expect_report("--rank-irqs --interval 36500d", input, expected)
+}
+
+// The rows have spaces in place of tabs.
+fn expect_history(arguments: Str, input: Str, rows: Str) {
+  heading = "time task exact tick_user tick_system random_user random_system load1 load5 load15"
+  expect_report("--history {arguments}", input, "{heading}\n{rows}".replace(" ", "\t"))
+}
+
+test "a history in hundredths of a second" with scenarios {
+  input = "duration 3s\ntask build user 70ms kernel 30ms\n"
+  rows = """
+    100 build 100 70 30 70 30 0.00 0.00 0.00
+    200 build 200 140 60 140 60 0.00 0.00 0.00
+    300 build 300 210 90 210 90 0.00 0.00 0.00
+    """
+
+  expect_history("--unit 10ms", input, rows)
+}
+
+test "a dodger's history is rounded down, to the end of the run" with scenarios {
+  input = "duration 2500ms\ntask dodger every 1ms priority 1 kernel 637us\ntask build user 1s\n"
+  rows = """
+    100 dodger 63 63 0 0 63 0.00 0.00 0.00
+    100 build 36 36 0 36 0 0.00 0.00 0.00
+    200 dodger 127 127 0 0 127 0.00 0.00 0.00
+    200 build 72 72 0 72 0 0.00 0.00 0.00
+    250 dodger 159 159 0 0 159 0.00 0.00 0.00
+    250 build 90 90 0 90 0 0.00 0.00 0.00
+    """
+
+  expect_history("--unit 10ms", input, rows)
+}
+
+test "a task that runs for less than a unit still gets its lines" with scenarios {
+  input = "duration 4s\ntask light every 1s user 3ms\nirq disk every 1s from 500ms cost 20ms\n"
+  rows = """
+    100 light 0 0 0 0 0 0.00 0.00 0.00
+    200 light 0 0 0 0 0 0.00 0.00 0.00
+    300 light 0 0 0 0 0 0.00 0.00 0.00
+    400 light 1 1 0 1 0 0.00 0.00 0.00
+    """
+
+  expect_history("--unit 10ms", input, rows)
+}
+
+test "a unit that doesn't divide the interval" with scenarios {
+  input = "duration 10s\ntask a every 5s user 1400ms kernel 700ms\n"
+  rows = """
+    3 a 3 2 1 2 1 0.00 0.00 0.00
+    10 a 6 4 2 4 2 0.00 0.00 0.00
+    """
+
+  expect_history("--interval 2500ms --unit 0.7s", input, rows)
+}
+
+test "a unit of a nanosecond" with scenarios {
+  input = "duration 7ms\ntask a user 1300us kernel 900us\n"
+  rows = """
+    3000000 a 3000000 2000000 1000000 3000000 0 0.00 0.00 0.00
+    6000000 a 6000000 3000000 3000000 5000000 1000000 0.00 0.00 0.00
+    7000000 a 7000000 4000000 3000000 6000000 1000000 0.00 0.00 0.00
+    """
+
+  expect_history("--interval 3ms --unit 1ns", input, rows)
+}
+
+test "a unit of a century" with scenarios {
+  input = "duration 36500d\ntask a user 36500d\n"
+  rows = """
+    0 a 0 0 0 0 0 1.00 1.00 1.00
+    1 a 1 1 0 1 0 1.00 1.00 1.00
+    """
+
+  expect_history("--interval 18250d --unit 36500d", input, rows)
 }

@@ -10,6 +10,7 @@ import ./nanos { Interval }
 import ./ranking { Sampler, Threshold }
 import ./report
 import ./scenario { Mistake, Scenario }
+import ./units { Meters }
 
 // The same scenario and options always give the same output.
 claim never uses Clock
@@ -34,14 +35,17 @@ data Options {
   interval: Interval = Interval { length: nanos.second },
   // print every reading in place of the report
   history: Bool,
-}
+  // give the history's times in whole units, such as 10ms to match /proc (1ns by default)
+  unit: Interval?,
+} where history or unit is none, "--unit needs --history"
 
 Options is cli.Cli {
   file as "FILE",
   threshold as "-t --threshold ERROR",
   rank_by as "--rank-by",
   rank_irqs as "--rank-irqs",
-  interval as "--interval TIME"
+  interval as "--interval TIME",
+  unit as "--unit TIME"
 }
 
 fn read_scenario(file: cli.FileOrDash?) -> Scenario {
@@ -54,12 +58,13 @@ fn print_accounts(scenario: Scenario, options: Options) {
   interval = options.interval.length
   io.with_stdout(print => {
     if options.history {
+      var meters = Meters.new(scenario.tasks.size, options.unit?.length else 1)
       print(history.heading)
       _ = accounting.run_and_watch(
         scenario,
         options.seed,
         interval,
-        snapshot => print(history.line(scenario, snapshot)),
+        snapshot => print(history.line(scenario, meters.convert(snapshot))),
       )
     } else {
       with_spreads = options.threshold.spreads is not none

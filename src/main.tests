@@ -105,6 +105,70 @@ test "the history is the model's, line for line" with scenarios {
   )
 }
 
+fn number(column: Str) -> Int { column.parse_digits(10) else panic("a time is plain digits") }
+
+test "a unit changes only the history's times, which still add up and never fall" with scenarios {
+  with_tool(
+    () => for seed in 0..100 {
+      input = model.file_of(model.small_scenario(seed))
+      unit = 2 + seed % 11
+      arguments = "--history --seed {seed} --interval {1 + seed % 7}ns"
+      plain = run_command(arguments, input: input).stdout
+      expect run_command("{arguments} --unit 1ns", input: input) == CommandResult { stdout: plain }
+
+      converted = run_command("{arguments} --unit {unit}ns", input: input).stdout
+      plain_lines = plain.lines()
+      lines = converted.lines()
+      expect lines.size == plain_lines.size and lines[0] == plain_lines[0]
+
+      var latest = Map<(Text, Int), Int>()
+      for row in 1..lines.size {
+        precise = plain_lines[row].split('\t').list()
+        shown = lines[row].split('\t').list()
+        expect shown[1] == precise[1] and shown[7..] == precise[7..]
+        for column in [0, 2] {
+          expect number(shown[column]) == number(precise[column]) / unit
+        }
+
+        for user in [3, 5] {
+          expect number(shown[user]) + number(shown[user + 1]) == number(shown[2])
+        }
+
+        for column in 3..7 {
+          time = number(shown[column])
+          expect (time - number(precise[column]) / unit).abs() <= 1
+          edit before = latest.get_or_insert((shown[1], column), 0)
+          expect time >= before
+          before = time
+        }
+      }
+    }
+  )
+}
+
+test "a unit has to be a length of time, and needs --history" with scenarios {
+  with_tool(() => {
+    input = "duration 1s\ntask a user 1s\n"
+    for unit in ["0ms", "10", "soon", "-1ms", "0.5ns", "36501d"] {
+      refused = run_command("--history --unit {unit}", input: input)
+      expect refused.exit_code == 2 and refused.stdout == "" and refused.stderr.contains("--unit")
+    }
+
+    for unit in ["10ms", "1ns"] {
+      refused = run_command("--unit {unit}", input: input)
+      expect refused.exit_code == 2 and refused.stdout == ""
+      expect refused.stderr.contains("--unit needs --history")
+    }
+  })
+}
+
+test "the help says how to match /proc" with scenarios {
+  with_tool(() => {
+    help = run_command("--help").stdout
+    expect help.contains("--unit TIME") and help.contains("10ms to match /proc")
+  })
+}
+
 test "every option reaches the report" with scenarios {
   with_tool(
     () => for seed in 0..100 {
