@@ -58,14 +58,12 @@ fn print_accounts(scenario: Scenario, options: Options) {
   interval = options.interval.length
   io.with_stdout(print => {
     if options.history {
-      var meters = Meters.new(scenario.tasks.size, options.unit?.length else 1)
+      var meters = options.unit.map(unit => Meters.new(scenario.tasks.size, unit.length))
       print(history.heading)
-      _ = accounting.run_and_watch(
-        scenario,
-        options.seed,
-        interval,
-        snapshot => print(history.line(scenario, meters.convert(snapshot))),
-      )
+      _ = accounting.run_and_watch(scenario, options.seed, interval, snapshot => {
+        shown = if edit meters is some(in_units) { in_units.convert(snapshot) } else { snapshot }
+        print(history.line(scenario, shown))
+      })
     } else {
       with_spreads = options.threshold.spreads is not none
       accounts = accounting.run(scenario, options.seed, interval, with_spreads)
