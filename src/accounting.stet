@@ -37,7 +37,7 @@ pub type Accounts {
 
 spec fn exact_time(task: TaskTally) -> Int { task.user.exact + task.system.exact }
 
-spec fn adds_up(reading: Reading, exact: Int) -> Bool {
+pub spec fn adds_up(reading: Reading, exact: Int) -> Bool {
   reading.tick.user + reading.tick.system == exact
     and reading.random.user + reading.random.system == exact
 }
@@ -47,7 +47,7 @@ spec fn Accounts.is_settled(self) -> Bool {
     and every id in 0..@readings.size { adds_up(@readings[id], exact_time(@ledger.tasks[id])) }
 }
 
-spec fn has_not_fallen(before: Reading, after: Reading) -> Bool {
+pub spec fn has_not_fallen(before: Reading, after: Reading) -> Bool {
   after.tick.user >= before.tick.user
     and after.tick.system >= before.tick.system
     and after.random.user >= before.random.user

@@ -12,14 +12,62 @@ data Meter { precise: Adjusted, shown: Adjusted }
 data TaskMeters { tick: Meter, random: Meter }
 
 pub type Meters { unit: Length, tasks: List<TaskMeters> }
+  claim every task in @tasks {
+    is_within_ceiling(task.tick, @unit) and is_within_ceiling(task.random, @unit)
+  }
+
+// Neither time is shown above its figure rounded up. So if both figures go on to be whole units,
+// they can be shown as they are, with nothing to take back.
+spec fn is_within_ceiling(meter: Meter, unit: Length) -> Bool {
+  meter.shown.user <= meter.precise.user.ceil_div(unit)
+    and meter.shown.system <= meter.precise.system.ceil_div(unit)
+}
+
+spec fn is_near(shown: Int, precise: Int, unit: Length) -> Bool {
+  shown >= 0 and (shown - precise / unit).abs() <= 1 and if precise == 0 { shown == 0 }
+}
+
+// Whether `shown` is a fair way to give one clock's times in whole units.
+spec fn stands_for(shown: Adjusted, precise: Adjusted, unit: Length) -> Bool {
+  shown.user + shown.system == (precise.user + precise.system) / unit
+    and is_near(shown.user, precise.user, unit)
+    and is_near(shown.system, precise.system, unit)
+    and if precise.user % unit == 0 and precise.system % unit == 0 {
+      shown.user == precise.user / unit and shown.system == precise.system / unit
+    }
+}
+
+// The times that `convert` last returned for a task.
+spec fn Meters.shown(self, task: Size) -> Reading {
+  Reading { tick: @tasks[task].tick.shown, random: @tasks[task].random.shown }
+}
 
 pub fn Meters.new(task_count: Size, unit: Length) -> Meters {
+  claim result.unit == unit
+
   zero = Meter { precise: Adjusted.new(), shown: Adjusted.new() }
   Meters { unit, tasks: List.filled(task_count, TaskMeters { tick: zero, random: zero }) }
 }
 
 // Returns the snapshot with its times as counts of the unit. Pass it a run's snapshots in order.
 pub fn Meters.convert(edit self, snapshot: Snapshot) -> Snapshot uses nothing {
+  claim @unit == old @unit
+  claim result.task == snapshot.task and result.load == snapshot.load
+  claim result.time == snapshot.time / @unit and result.exact == snapshot.exact / @unit
+  claim stands_for(result.reading.tick, snapshot.reading.tick, @unit)
+  claim stands_for(result.reading.random, snapshot.reading.random, @unit)
+  claim if @unit == 1 { result == snapshot }
+
+  // The times still add up, and none is below what was last returned for the same task.
+  claim if accounting.adds_up(snapshot.reading, snapshot.exact) {
+    accounting.adds_up(result.reading, result.exact)
+  }
+
+  claim accounting.has_not_fallen((old self).shown(snapshot.task), result.reading)
+  claim @tasks.size == (old @tasks).size and every id in 0..@tasks.size {
+    @shown(id) == if id == snapshot.task { result.reading } else { (old self).shown(id) }
+  }
+
   edit task = @tasks[snapshot.task]
   task.tick.update(snapshot.reading.tick, @unit)
   task.random.update(snapshot.reading.random, @unit)
@@ -33,6 +81,10 @@ pub fn Meters.convert(edit self, snapshot: Snapshot) -> Snapshot uses nothing {
 
 fn Meter.update(edit self, precise: Adjusted, unit: Length) {
   require precise.user >= @precise.user and precise.system >= @precise.system
+  proved require is_within_ceiling(self, unit)
+
+  claim is_within_ceiling(self, unit) and stands_for(@shown, precise, unit)
+  claim @shown.user >= (old @shown).user and @shown.system >= (old @shown).system
 
   @precise = precise
   @shown.grow_to(precise.total() / unit, precise.system / unit)
