@@ -59,3 +59,20 @@ awk 'BEGIN { print "duration 1000s"; for (i = 0; i < 100000; i++) print "task t"
 "$PROGRAM" wide > out
 [ "$(grep -c '^task t[0-9]*  *10  *10  *10$' out)" = 100000 ]
 [ "$(grep -c '^task t[0-9]*  *within  *0  *0.0sd  *0.0sd$' out)" = 100000 ]
+
+# Their history in hundredths of a second. Each gets a 1ms turn every 100s, and so a line.
+"$PROGRAM" wide --history --interval 100s --unit 10ms > out
+[ "$(wc -l < out)" -eq 1000001 ]
+[ "$(cut -f 3-7 out | tr '\t' ' ' | grep -cx '0 0 0 0 0')" = 900000 ]
+[ "$(cut -f 1,3-7 out | tr '\t' ' ' | grep -cx '100000 1 1 0 1 0')" = 100000 ]
+
+# A century of daily readings, in weeks. Each clock's columns add up and never fall.
+"$PROGRAM" --history --interval 1d --unit 7d > out <<END
+duration 36500d
+task a user 31h kernel 19h
+END
+[ "$(wc -l < out)" -eq 36501 ]
+awk 'NR > 1 {
+  if ($1 != int((NR - 1) / 7) || $3 != $1 || $4 + $5 != $3 || $6 + $7 != $3) exit 1
+  for (i = 4; i <= 7; i++) { if ($i < before[i]) exit 1; before[i] = $i }
+}' out
