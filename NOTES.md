@@ -24,7 +24,8 @@ None.
 
 ## Other rules
 - There is one processor with fixed priorities, as under Linux's `SCHED_RR`.
-- Only idle stretches, and ticks that end no turn, have to be fast. A long busy run may be slow.
+- A stretch has to be fast only if it has no events. A `sleep` step is an event, and a tick that
+  ends no turn isn't. A long busy run may be slow.
 - A sample charges a whole tick period to whoever it finds, which may be a handler or idle. Taking
   it costs no simulated time, so write an `irq` to model the tick's own cost.
 - A tick samples the nanosecond before it. So a task that wakes on the tick isn't seen by that tick,
@@ -66,4 +67,5 @@ None.
   the error's sign, as in `-0.0sd`, and no error is `0.0sd`.
 - The load counts tasks that are running, interrupted or waiting for the processor.
 - A name is one word with no `#` or control character, and no two tasks or interrupts share one.
-- A line of a scenario ends at LF, CR LF or a CR alone, and so does a comment.
+- A line of a scenario ends at LF or a CR alone, and so does a comment. Any CRs just before an LF
+  belong to that one line end.
