@@ -162,6 +162,15 @@ test "a unit has to be a length of time, and needs --history" with scenarios {
   })
 }
 
+test "an interval or a unit that's too long is told the limit" with scenarios {
+  option = each("--interval", "--history --unit")
+  with_tool(() => {
+    refused = run_command("{option} 36501d", input: "duration 1s\ntask a user 1s\n")
+    expect refused.exit_code == 2 and refused.stdout == ""
+    expect refused.stderr.contains("36500d")
+  })
+}
+
 test "the help says how to match /proc" with scenarios {
   with_tool(() => {
     help = run_command("--help").stdout
