@@ -171,6 +171,28 @@ test "an interval or a unit that's too long is told the limit" with scenarios {
   })
 }
 
+// The options come from the help, so one that's added later is tried too.
+test "every time option takes just the times that its refusal describes" (
+  count: Int,
+  has_fraction: Bool,
+) with scenarios {
+  with_tool(
+    () => for line in run_command("--help").stdout.lines() {
+      [option, "TIME", ..] = line.words().list() else continue
+      for whole in [count, 0, 1, nanos.longest, nanos.longest + 1] {
+        time = if has_fraction { "{whole}.5ns" } else { "{whole}ns" }
+        outcome = run_command("--history {option} {time}", input: "duration 1s")
+        if 1 <= whole <= 36_500 * 86_400 * nanos.second and not has_fraction {
+          expect outcome.exit_code == 0
+        } else {
+          expect outcome.exit_code == 2 and outcome.stderr.contains(option)
+          expect outcome.stderr.contains("whole nanoseconds, from 1ns to 36500d")
+        }
+      }
+    }
+  )
+}
+
 test "the help says how to match /proc" with scenarios {
   with_tool(() => {
     help = run_command("--help").stdout
