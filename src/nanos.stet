@@ -43,7 +43,8 @@ Interval is Shown {
 }
 
 pub Interval is FromText {
-  misfit = "must be a length of time, such as 250us or 1.5s"
+  misfit =
+    "must be a length of time, such as 250us or 1.5s, in whole nanoseconds, from 1ns to 36500d"
 
   fn read(word: Str) -> Interval? { Interval { length: try Length.of(try parse(word)) } }
 }
