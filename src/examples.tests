@@ -393,3 +393,8 @@ test "a unit of a century" with scenarios {
 
   expect_history("--interval 18250d --unit 36500d", input, rows)
 }
+
+test "a name can have an accent, and a comment a no-break space" with scenarios {
+  input = "duration 1s # one\u{a0}second\ntask café every 1ms user 100us\n"
+  expect_history("", input, "1000000000 café 100000000 100000000 0 100000000 0 0.00 0.00 0.00")
+}

@@ -253,6 +253,14 @@ test "a mistake in the scenario exits with 1" with scenarios {
   })
 }
 
+test "no-break spaces can't make a setting part of a name" with scenarios {
+  with_tool(() => {
+    refused = run_command("", input: "duration 1s\ntask a\u{a0}every\u{a0}1ms user 100us\n")
+    expect refused.exit_code == 1 and refused.stdout == ""
+    expect refused.stderr.contains("line 2") and refused.stderr.contains("space")
+  })
+}
+
 test "a missing file or a wrong option exits with 2" with scenarios {
   with_tool(() => {
     expect run_command("x")
