@@ -1,3 +1,4 @@
+import unicode
 import ./model
 
 const every_setting = """
@@ -110,6 +111,48 @@ test "a mistake is reported with its line" {
   expect refusal("irq a user 1ms") == "line 3: an irq has no setting user"
   expect refusal("irq a every 1ms") == "line 3: an irq needs cost TIME"
   expect refusal("irq a cost 1ms") == "line 3: an irq needs every TIME"
+}
+
+fn unicode_spaces() -> List<Char> {
+  bounds = unicode.property_ranges("White_Space") else panic("Unicode has that property")
+  var spaces = List<Char>()
+  for range in bounds.chunks(2) {
+    for code in range[0]..=range[1] {
+      spaces.push(Char.of(u32(code)) else panic("a space is a character"))
+    }
+  }
+
+  spaces
+}
+
+test "no kind of space between words changes what a line means" (is_pasted: [Bool; 7]) {
+  line = each("task a every 1ms user 100us kernel 1ms", "irq a from 5us every 1ms cost 100us")
+  for space in unicode_spaces() {
+    var pasted = ""
+    for index, word in line.words().list() {
+      if index > 0 {
+        pasted.push_char(if is_pasted[index - 1] { space } else { ' ' })
+      }
+
+      pasted.add(word)
+    }
+
+    accepted = parse("duration 1s\n{pasted}") catch _ { continue }
+    expect accepted == parse("duration 1s\n{line}")
+  }
+}
+
+test "every kind of space is refused anywhere in a name, and allowed in a comment" {
+  space = each(unicode_spaces().filter(c => c is not ' ' | '\t' | '\n' | '\u{c}' | '\r'))
+  name = each("{space}a", "a{space}b", "a{space}", "{space}")
+  line = each("task {name} user 1ms", "irq {name} every 1ms cost 1us")
+  if unicode.category(space).label == "Cc" {
+    expect refusal(line) == "line 3: a name can't have a control character"
+  } else {
+    expect refusal(line).starts_with("line 3: ") and refusal(line).contains("space")
+  }
+
+  expect refusal("task café user 1ms #{name}") == "accepted"
 }
 
 test "a damaged file is read or refused, without a panic" (position: u16, new_byte: u8?) {
