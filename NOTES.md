@@ -66,6 +66,9 @@ None.
 - An error in spreads has one decimal, with halves rounded away from zero, and no commas. It keeps
   the error's sign, as in `-0.0sd`, and no error is `0.0sd`.
 - The load counts tasks that are running, interrupted or waiting for the processor.
-- A name is one word with no `#` or control character, and no two tasks or interrupts share one.
+- A name is one word with no `#`, no control character and nothing that Unicode counts as white
+  space, and no two tasks or interrupts share one. A comment can have any of those.
+- A name with a control character is refused for that, even if it also has a space, or the character
+  is both, as U+0085 is. The line and paragraph separators, U+2028 and U+2029, count as spaces.
 - A line of a scenario ends at LF or a CR alone, and so does a comment. Any CRs just before an LF
   belong to that one line end.

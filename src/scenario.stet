@@ -94,8 +94,15 @@ fn Draft.add_line(edit self, words: [Str]) {
 }
 
 fn Draft.add_name(edit self, name: Str) {
-  if name.chars.any(c => c.is_unsafe_to_print()) {
+  // The line and paragraph separators are unsafe too, but Unicode counts them only as spaces.
+  if name.chars.any(c => c.is_unsafe_to_print() and c is not '\u{2028}' | '\u{2029}') {
     fail BadLine { message: "a name can't have a control character" }
+  }
+
+  // It may look just like the spaces between words, so the message gives its code.
+  if name.chars.first_where(c => c.is_space()) is some(space) {
+    code = Int(space).hex(4).upper_ascii()
+    fail BadLine { message: "a name can't have a space, and this one has U+{code}" }
   }
 
   if @names.has(name) { fail BadLine { message: "the name {name} is taken" } }

@@ -101,6 +101,9 @@ test "a mistake is reported with its line" {
   expect refusal("tick 5").starts_with("line 3: 5 isn't a time such as 250us")
   expect refusal("irq first every 1s cost 1ms") == "line 3: the name first is taken"
   expect refusal("task \u{1b}[2J user 1ms") == "line 3: a name can't have a control character"
+  expect refusal("task a\u{a0}\u{1b} user 1ms") == "line 3: a name can't have a control character"
+  expect refusal("task a\u{a0}b user 1ms")
+    == "line 3: a name can't have a space, and this one has U+00A0"
   expect refusal("task a every 1ms") == "line 3: a task needs a user, kernel or sleep step"
   expect refusal("task a user") == "line 3: user needs a value after it"
   expect refusal("task a cost 1ms") == "line 3: a task has no setting cost"
