@@ -236,6 +236,23 @@ test "readings are a second apart unless an interval is given" with scenarios {
   })
 }
 
+test "splits that the interval decides stand under different headings" with scenarios {
+  input = """
+    duration 60s
+    task a every 1ms user 600us kernel 100us
+    irq x every 1m from 59s cost 300us
+    """
+
+  with_tool(() => {
+    often = run_command("", input: input).stdout
+    once = run_command("--interval 60s", input: input).stdout
+    expect often.words().list().join(" ").contains(" tick 41,300.000000 700.000000 ")
+    expect once.words().list().join(" ").contains(" tick 0.000000 42,000.000000 ")
+    expect often.contains("scaled to the exact total every 1s\n")
+    expect once.contains("scaled to the exact total every 1m\n")
+  })
+}
+
 test "a nanosecond that's charged as a century" with scenarios {
   with_tool(() => {
     input = "duration 36500d\ntick 36500d\ntask unlucky from 3153599999999999999ns user 1ns"
