@@ -253,6 +253,19 @@ test "splits that the interval decides stand under different headings" with scen
   })
 }
 
+test "a report can be made again from the interval that it names" (seed: Int, interval: Interval)
+    with scenarios {
+  input = model.file_of(model.small_scenario(seed)) + "task last user 2ns kernel 1ns\n"
+  with_tool(() => {
+    saved = run_command("--seed {seed} --interval {interval.length}ns", input: input)
+    heading = saved.stdout.lines().first_where(line => line.starts_with("User and system time"))
+      else panic("a report with a task has a split")
+    named = heading.words().last() else panic("the heading has words")
+    expect nanos.parse(named) == interval.length
+    expect run_command("--seed {seed} --interval {named}", input: input) == saved
+  })
+}
+
 test "a nanosecond that's charged as a century" with scenarios {
   with_tool(() => {
     input = "duration 36500d\ntick 36500d\ntask unlucky from 3153599999999999999ns user 1ns"
