@@ -17,6 +17,7 @@ pub data Snapshot { time: Nanos, task: Size, exact: Nanos, reading: Reading, loa
 pub type Accounts {
   pub readonly ledger: Ledger,
   pub readonly readings: List<Reading>,
+  pub readonly interval: Length,  // between readings
   pub readonly load: LoadAverages,
 
   // These are only kept on request, since a busy run takes about a tenth longer with them.
@@ -124,7 +125,8 @@ pub fn run_and_watch<E>(
   // Nor are the final readings, which the report shows.
   claim if succeeds { are_snapshots_behind(result.readings) }
 
-  var accounts = Accounts.new(scenario, with_spreads), clocks = Clocks.new(scenario.tick, seed)
+  var accounts = Accounts.new(scenario, interval, with_spreads)
+  var clocks = Clocks.new(scenario.tick, seed)
   var processor = Machine.new(scenario), next_reading: Int = interval
   while processor.next_span() is some(span) {
     invariant accounts.now() == processor.now and processor.duration == scenario.duration
@@ -167,13 +169,14 @@ pub fn run(
   run_and_watch(scenario, seed, interval, _ => {}, with_spreads)
 }
 
-fn Accounts.new(scenario: Scenario, with_spreads: Bool) -> Accounts {
+fn Accounts.new(scenario: Scenario, interval: Length, with_spreads: Bool) -> Accounts {
   Accounts {
     ledger: Ledger.new(scenario.tasks.size, scenario.interrupts.size),
     readings: List.filled(scenario.tasks.size, Reading {
       tick: Adjusted.new(),
       random: Adjusted.new(),
     }),
+    interval,
     load: LoadAverages.new(),
     variances: if with_spreads { Variances.new(scenario) } else { none },
     unread: [],

@@ -45,7 +45,7 @@ test "a dodger is over, and a light handler is unsure" with scenarios {
     idle             0.000      0.000      0.000
     total        4,000.000  4,000.000  4,000.000
 
-    User and system time, with the sampled shares scaled to the exact total
+    User and system time, with the sampled shares scaled to the exact total every 1s
     task    by              user      system
     dodger  exact   2,000.000000  400.000000
             tick    2,400.000000    0.000000
@@ -89,7 +89,7 @@ test "the verdict is about the clock that's ranked" with scenarios {
     idle             0.000      0.000      0.000
     total        4,000.000  4,000.000  4,000.000
 
-    User and system time, with the sampled shares scaled to the exact total
+    User and system time, with the sampled shares scaled to the exact total every 1s
     task    by              user      system
     dodger  exact   2,000.000000  400.000000
             tick    2,400.000000    0.000000
@@ -140,7 +140,7 @@ test "a limit in spreads alone leaves nobody unsure" with scenarios {
     idle           8    10      10
     total         40    40      40
 
-    User and system time, with the sampled shares scaled to the exact total
+    User and system time, with the sampled shares scaled to the exact total every 1s
     task  by      user  system
     a     exact     27       1
           tick      28       0
@@ -178,7 +178,7 @@ test "an error of exactly one spread, in a partial period" with scenarios {
     idle       0.000  0.000   0.000
     total      1.500  1.000   2.000
 
-    User and system time, with the sampled shares scaled to the exact total
+    User and system time, with the sampled shares scaled to the exact total every 1s
     task  by       user  system
     busy  exact   1.500   0.000
           tick    1.500   0.000
@@ -223,7 +223,7 @@ test "handlers are ranked among the tasks, and after them in a tie" with scenari
     idle           15     0      12
     total         100   100     100
 
-    User and system time, with the sampled shares scaled to the exact total
+    User and system time, with the sampled shares scaled to the exact total every 1s
     task   by      user  system
     twin   exact     20       0
            tick      20       0
@@ -267,7 +267,7 @@ test "a spread of years is exact" with scenarios {
     idle     1,425,600,000,000  2,073,600,000,000  1,036,800,000,000
     total    3,153,600,000,000  3,110,400,000,000  3,110,400,000,000
 
-    User and system time, with the sampled shares scaled to the exact total
+    User and system time, with the sampled shares scaled to the exact total every 36500d
     task  by                   user  system
     a     exact   1,728,000,000,000       0
           tick    1,728,000,000,000       0
@@ -308,7 +308,7 @@ test "a century of one task with a short tick" with scenarios {
     idle          43,199,999,963.500     43,199,999,959.010     43,199,999,963.500
     total      3,153,600,000,000.000  3,153,600,000,000.000  3,153,600,000,000.000
 
-    User and system time, with the sampled shares scaled to the exact total
+    User and system time, with the sampled shares scaled to the exact total every 36500d
     task  by                   user  system
     a     exact   3,110,400,000,000       0
           tick    3,110,400,000,000       0

@@ -176,7 +176,8 @@ fn modes_section(scenario: Scenario, accounts: Accounts) -> Text {
     ])
   }
 
-  "User and system time, with the sampled shares scaled to the exact total\n"
+  interval = nanos.text(accounts.interval)
+  "User and system time, with the sampled shares scaled to the exact total every {interval}\n"
     + time_table.format(["task", "by", "user", "system"], rows)
 }
 

@@ -18,7 +18,7 @@ irq net       1,812.690   1,812.000   1,781.000
 idle              0.000       0.000       0.000
 total        60,000.000  60,000.000  60,000.000
 
-User and system time, with the sampled shares scaled to the exact total
+User and system time, with the sampled shares scaled to the exact total every 1s
 task    by               user         system
 dodger  exact   34,266.000000   5,711.000000
         tick         0.000000  39,977.000000
