@@ -266,6 +266,20 @@ test "a report can be made again from the interval that it names" (seed: Int, in
   })
 }
 
+test "a task that fools the load samples has its true load under them" with scenarios {
+  (task, sampled, exact) = each(
+    ("every 100ms user 99ms", "0.00 0.00 0.00", "0.99 0.99 0.97"),
+    ("every 1s from 990ms user 10ms", "1.00 1.00 0.98", "0.01 0.01 0.01"),
+  )
+
+  with_tool(() => {
+    report = run_command("", input: "duration 1h\ntask a {task}\n").stdout
+    last_two = report.lines().last_items(2)
+    expect last_two[0] == "Load averages over 1, 5 and 15 minutes: {sampled}"
+    expect last_two[1] == "Exact load averages over 1, 5 and 15 minutes: {exact}"
+  })
+}
+
 test "a nanosecond that's charged as a century" with scenarios {
   with_tool(() => {
     input = "duration 36500d\ntick 36500d\ntask unlucky from 3153599999999999999ns user 1ns"
