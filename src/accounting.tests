@@ -118,31 +118,11 @@ test "a century between two wakeups takes no time, however short the tick and th
   expect run(scenario, 1, 1).ledger.tasks[0].user == Tally { exact: 10, tick: 10, random: 10 }
 }
 
-fn stretched(take scenario: Scenario, factor: Int) -> Scenario {
-  scenario.duration *= factor
-  scenario.tick *= factor
-  for edit task in scenario.tasks {
-    if edit task.period is some(period) { period *= factor }
-    task.from *= factor
-    task.until *= factor
-    for i in 0..task.steps.size { task.steps[i].length *= factor }
-  }
-
-  for edit interrupt in scenario.interrupts {
-    interrupt.cost *= factor
-    interrupt.period *= factor
-    interrupt.from *= factor
-    interrupt.until *= factor
-  }
-
-  scenario
-}
-
 test "stretching a run over decades stretches its accounts exactly" {
   scenario = model.small_scenario(each(0..200))
   factor = nanos.longest / 300
   short = run(scenario, 1, 7).ledger
-  long = run(stretched(scenario, factor), 1, 7 * factor).ledger
+  long = run(model.stretched(scenario, factor), 1, 7 * factor).ledger
 
   for id, task in short.tasks {
     expect long.tasks[id].total().exact == task.total().exact * factor
@@ -182,7 +162,7 @@ test "the load at each reading is what sampling the model every five seconds giv
     }
   }
 
-  long = stretched(scenario, seconds * nanos.second)
+  long = model.stretched(scenario, seconds * nanos.second)
   accounts = run_and_watch(long, seed, (1 + seed % 23) * nanos.second, snapshot => {
     expect shows(snapshot.load, by_second[snapshot.time / nanos.second])
   })

@@ -39,6 +39,26 @@ pub fn small_scenario(seed: Int) -> Scenario {
   scenario
 }
 
+pub fn stretched(take scenario: Scenario, factor: Int) -> Scenario {
+  scenario.duration *= factor
+  scenario.tick *= factor
+  for edit task in scenario.tasks {
+    if edit task.period is some(period) { period *= factor }
+    task.from *= factor
+    task.until *= factor
+    for i in 0..task.steps.size { task.steps[i].length *= factor }
+  }
+
+  for edit interrupt in scenario.interrupts {
+    interrupt.cost *= factor
+    interrupt.period *= factor
+    interrupt.from *= factor
+    interrupt.until *= factor
+  }
+
+  scenario
+}
+
 // Writes a scenario as a user would.
 pub fn file_of(scenario: Scenario) -> Text {
   var file = "duration {scenario.duration}ns\ntick {scenario.tick}ns\n"
@@ -164,6 +184,22 @@ pub fn spread(instants: [Instant], owners: [Owner], tick: Int) -> Int {
   }
 
   sum.isqrt()
+}
+
+// Returns the exact load averages at the end, if each instant lasts this many tenths of a second.
+pub fn exact_loads(instants: [Instant], tenths: Int) -> [F64; 3] {
+  counts = instants.flat_map(instant => List.filled(tenths, Int(instant.runnable)))
+  var averages = [0.0; 3]
+  for period in counts.chunks(50) {
+    if period.size < 50 { continue }
+    mean = F64(period.sum()) / 50.0
+    for i, window in [60.0, 300.0, 900.0] {
+      kept = F64(-5.0 / window).exp()
+      averages[i] = averages[i] * kept + mean * (1.0 - kept)
+    }
+  }
+
+  averages
 }
 
 // `tick` and `random` are the adjusted user and system times.

@@ -164,3 +164,23 @@ test "user and system times are shown as the model last read them" {
     expect rows_under(report, "User and system time") == expected
   }
 }
+
+test "every report ends with the model's exact loads" {
+  seed = each(0..300)
+  scenario = model.small_scenario(seed)
+
+  // Five seconds may hold many of the model's instants, or be only part of one.
+  tenths = [1, 7, 10, 50, 123][seed % 5]
+  long = model.stretched(scenario, tenths * 100 * nanos.millisecond)
+  accounts = accounting.run(long, seed, (1 + seed % 23) * 700 * nanos.millisecond)
+  report = text(long, accounts, :tick, Threshold { time: 0 })
+
+  last_line = report.lines().last() else panic("a report has lines")
+  (title, some(figures)) = last_line.cut(':') else panic("a line of loads has a colon")
+  expect title == "Exact load averages over 1, 5 and 15 minutes"
+  shown = figures.words().filter_map(figure => figure.to_float())
+  expect shown.size == 3
+  for i, average in model.exact_loads(model.timeline(scenario), tenths) {
+    expect (shown[i] - average).abs() <= 0.005_001
+  }
+}
