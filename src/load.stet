@@ -1,5 +1,5 @@
-// The 1, 5 and 15 minute load averages: running means of the number of runnable tasks, which is
-// sampled every five seconds.
+// The 1, 5 and 15 minute load averages: running means of the number of runnable tasks, which are
+// updated every five seconds. LoadAverages samples that number, and ExactLoad takes its mean.
 import ./nanos { Nanos }
 
 part proofs/load
@@ -36,7 +36,7 @@ pub fn LoadAverages.advance(edit self, now: Nanos, runnable: Size) {
     if due == 0 {
       @levels[i] == (old @levels)[i]
     } else {
-      @levels[i] == catch_up((old @levels)[i], runnable, decay_rates[i], u64(due))
+      @levels[i] == catch_up((old @levels)[i], runnable * one, decay_rates[i], u64(due))
     }
   }
 
@@ -49,7 +49,7 @@ pub fn LoadAverages.advance(edit self, now: Nanos, runnable: Size) {
   samples = (now - @next_sample) / sample_period + 1
   @next_sample += samples * sample_period
   for i, rate in decay_rates {
-    @levels[i] = catch_up(@levels[i], runnable, rate, u64(samples))
+    @levels[i] = catch_up(@levels[i], runnable * one, rate, u64(samples))
   }
 }
 
@@ -59,9 +59,65 @@ pub spec fn LoadAverages.is_up_to(self, now: Int) -> Bool {
   @samples_taken() == now / sample_period
 }
 
+pub fn LoadAverages.figures(self) -> List<Text> { figures_of(@levels) }
+
+// The nanoseconds that tasks were runnable for, added up over the tasks.
+type Demand = Int where it >= 0
+
+pub type ExactLoad {
+  pub readonly now: Nanos = 0,
+  next_update: Int = sample_period,
+  demand: Demand = 0,  // since the last update
+  ended: Streak = Streak {},
+}
+
+pub fn ExactLoad.new() -> ExactLoad { ExactLoad {} }
+
+// Makes all of the updates that are due by `now`. The count has been `runnable` since the last
+// call.
+pub fn ExactLoad.advance(edit self, now: Nanos, runnable: Size) {
+  if now >= @next_update {
+    full_periods = (now - @next_update) / sample_period
+    @ended = @ended
+      .followed_by(@demand + runnable * (@next_update - @now), 1)
+      .followed_by(runnable * sample_period, full_periods)
+    @now = @next_update + full_periods * sample_period
+    @next_update = @now + sample_period
+    @demand = 0
+  }
+
+  @demand += runnable * (now - @now)
+  @now = now
+}
+
+pub fn ExactLoad.figures(self) -> List<Text> { figures_of(@ended.levels()) }
+
+// The latest five-second periods that all had the same demand, and the averages before them. A
+// streak is always caught up in one go, so not even the rounding depends on where events fell.
+type Streak { before: [Level; 3] = [0; 3], demand: Demand = 0, periods: Size = 0 }
+
+fn Streak.followed_by(self, demand: Demand, periods: Size) -> Streak {
+  if periods == 0 or demand == @demand { return Streak { ..self, periods: @periods + periods } }
+  Streak { before: @levels(), demand, periods }
+}
+
+// Returns the averages at the end of the streak.
+fn Streak.levels(self) -> [Level; 3] {
+  mean = Int(i128(@demand) * one / sample_period)
+  var levels = @before
+  for i, rate in decay_rates {
+    // A true average never quite reaches the mean, so this stops one bit short. Otherwise one that
+    // climbs toward 0.125 would get there, and be shown as 0.13.
+    target = mean + (levels[i] - mean).sign()
+    levels[i] = catch_up(levels[i], target, rate, u64(@periods))
+  }
+
+  levels
+}
+
 // Returns the three averages, to two decimal places.
-pub fn LoadAverages.figures(self) -> List<Text> {
-  @levels.map(level => {
+fn figures_of(levels: [Level; 3]) -> List<Text> {
+  levels.map(level => {
     hundredths = level.mul_div(100, one, :half_up) else panic("the result is less than the level")
     "{hundredths / 100}.{(hundredths % 100).zero_pad(2)}"
   })
@@ -69,22 +125,21 @@ pub fn LoadAverages.figures(self) -> List<Text> {
 
 // Each sample shrinks the gap between an average and the count by the same rate, so n samples
 // shrink it by that rate to the nth power.
-fn catch_up(level: Level, runnable: Size, rate: Fraction, samples: u64) -> Level {
+fn catch_up(level: Level, target: Level, rate: Fraction, samples: u64) -> Level {
   // An average never overshoots the count or moves away from it. So it can't rise while idle.
-  claim min(level, runnable * one) <= result <= max(level, runnable * one)
+  claim min(level, target) <= result <= max(level, target)
 
   // It gives what taking each sample in turn would, with no rounding, to within half of a level's
   // last bit, and 2^-63 of the gap for each sample.
   claim {
     denominator = Int(whole).power(samples)
-    error = result * denominator - after_each_sample(level, runnable * one, rate, samples)
-    2 * whole * error.abs() <= (whole + (level - runnable * one).abs() * samples) * denominator
+    error = result * denominator - after_each_sample(level, target, rate, samples)
+    2 * whole * error.abs() <= (whole + (level - target).abs() * samples) * denominator
   }
 
   // It multiplies at most twice for each bit of the number of samples, and once more.
   claim scale.calls.size <= 2 * samples.bit_width() + 1
 
-  target = runnable * one
   kept = power(rate, samples)
   gap = (level - target).abs()
   gap_left = scale(gap, kept)
