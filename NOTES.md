@@ -12,8 +12,8 @@ None.
 4. While interrupts are nested, only the innermost handler is charged.
 5. A task, or a handler under `--rank-irqs`, is ranked once if its sampling error is over every
    limit of the threshold, and never otherwise. Its verdict always agrees.
-6. Catching up the load averages after an idle stretch takes logarithmic time, and gives what
-   updating them every five seconds would have given, to far more places than are shown.
+6. Catching up the load averages, sampled or exact, after an idle stretch takes logarithmic time,
+   and gives what updating them every five seconds would have, to far more places than are shown.
 7. The same scenario and seed always give the same report.
 8. No clock runs backward, and sampling never bills a task or a handler that hasn't run.
 9. A spread depends only on how much exact time the task or handler had in each tick period, and
@@ -21,6 +21,8 @@ None.
 10. Without `--unit`, or with `--unit 1ns`, the history has the run's own times, in nanoseconds.
 11. The unit changes only how times are shown. The run, its samples, and the history's lines and
     their order are the same with any unit.
+12. The exact loads depend only on how many tasks were runnable, and for how long, in each five
+    seconds, and never on the seed or the reading interval.
 
 ## Other rules
 - There is one processor with fixed priorities, as under Linux's `SCHED_RR`.
@@ -65,7 +67,8 @@ None.
   are other limits and only the `sd` one isn't passed, and otherwise `within`.
 - An error in spreads has one decimal, with halves rounded away from zero, and no commas. It keeps
   the error's sign, as in `-0.0sd`, and no error is `0.0sd`.
-- The load counts tasks that are running, interrupted or waiting for the processor.
+- A load has two decimals, with halves rounded up. An average never quite reaches a steady mean, so
+  an exact load that climbs toward 0.125 shows 0.12, and one that falls toward it shows 0.13.
 - A name is one word with no `#`, no control character and nothing that Unicode counts as white
   space, and no two tasks or interrupts share one. A comment can have any of those.
 - A name with a control character is refused for that, even if it also has a space, or the character

@@ -2,7 +2,7 @@
 import ./adjust { Adjusted, Sampled }
 import ./clocks { Clocks, Tally }
 import ./ledger { Ledger, TaskTally }
-import ./load { LoadAverages }
+import ./load { ExactLoad, LoadAverages }
 import ./machine { Machine, Owner }
 import ./nanos { Length, Nanos }
 import ./scenario { Scenario }
@@ -19,6 +19,9 @@ pub type Accounts {
   pub readonly readings: List<Reading>,
   pub readonly interval: Length,  // between readings
   pub readonly load: LoadAverages,
+
+  // Only the report shows this, so a history doesn't spend time on it.
+  pub readonly exact_load: ExactLoad?,
 
   // These are only kept on request, since a busy run takes about a tenth longer with them.
   pub readonly variances: Variances?,
@@ -70,6 +73,7 @@ pub fn run_and_watch<E>(
   interval: Length,
   on_reading: fn(Snapshot) fails E,
   with_spreads: Bool = false,
+  with_exact_load: Bool = false,
 ) -> Accounts uses nothing {
   claim if succeeds { result.is_settled() and result.now() == scenario.duration }
   claim if succeeds { result.load.is_up_to(scenario.duration) }
@@ -125,7 +129,7 @@ pub fn run_and_watch<E>(
   // Nor are the final readings, which the report shows.
   claim if succeeds { are_snapshots_behind(result.readings) }
 
-  var accounts = Accounts.new(scenario, interval, with_spreads)
+  var accounts = Accounts.new(scenario, interval, with_spreads, with_exact_load)
   var clocks = Clocks.new(scenario.tick, seed)
   var processor = Machine.new(scenario), next_reading: Int = interval
   while processor.next_span() is some(span) {
@@ -152,6 +156,8 @@ pub fn run_and_watch<E>(
       accounts.load.advance(end, span.runnable)
       if end == next_reading { accounts.take_reading(on_reading) }
     }
+
+    if edit accounts.exact_load is some(exact_load) { exact_load.advance(span.end, span.runnable) }
   }
 
   accounts.take_reading(on_reading)
@@ -166,10 +172,15 @@ pub fn run(
 ) -> Accounts {
   claim result.is_settled() and result.now() == scenario.duration
 
-  run_and_watch(scenario, seed, interval, _ => {}, with_spreads)
+  run_and_watch(scenario, seed, interval, _ => {}, with_spreads, with_exact_load: true)
 }
 
-fn Accounts.new(scenario: Scenario, interval: Length, with_spreads: Bool) -> Accounts {
+fn Accounts.new(
+  scenario: Scenario,
+  interval: Length,
+  with_spreads: Bool,
+  with_exact_load: Bool,
+) -> Accounts {
   Accounts {
     ledger: Ledger.new(scenario.tasks.size, scenario.interrupts.size),
     readings: List.filled(scenario.tasks.size, Reading {
@@ -178,6 +189,7 @@ fn Accounts.new(scenario: Scenario, interval: Length, with_spreads: Bool) -> Acc
     }),
     interval,
     load: LoadAverages.new(),
+    exact_load: if with_exact_load { ExactLoad.new() } else { none },
     variances: if with_spreads { Variances.new(scenario) } else { none },
     unread: [],
   }

@@ -170,6 +170,15 @@ test "the load at each reading is what sampling the model every five seconds giv
   expect shows(accounts.load, averages)
 }
 
+test "the exact loads are the same to the last bit, whatever the seed and the interval" (
+  seed: Int,
+  interval: u8,
+) {
+  scenario = model.stretched(model.small_scenario(seed), 7 * nanos.second)
+  expect run(scenario, seed, (Int(interval) + 1) * 300 * nanos.millisecond).exact_load
+    == run(scenario, 1, nanos.longest).exact_load
+}
+
 test "nothing overflows when every time is near the limit" {
   time = nanos.text(nanos.longest - each(0, 1))
   start = nanos.text(each(0, 2, nanos.longest - 1, nanos.longest))

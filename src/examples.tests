@@ -58,6 +58,7 @@ test "a dodger is over, and a light handler is unsure" with scenarios {
             random     12.600000    0.000000
 
     Load averages over 1, 5 and 15 minutes: 0.00 0.00 0.00
+    Exact load averages over 1, 5 and 15 minutes: 0.00 0.00 0.00
     """
 
   expect_report("", rhythms, expected)
@@ -102,6 +103,7 @@ test "the verdict is about the clock that's ranked" with scenarios {
             random     12.600000    0.000000
 
     Load averages over 1, 5 and 15 minutes: 0.00 0.00 0.00
+    Exact load averages over 1, 5 and 15 minutes: 0.00 0.00 0.00
     """
 
   expect_report("-t 1.50sd,5% --rank-by random --seed 17", rhythms, expected)
@@ -150,6 +152,7 @@ test "a limit in spreads alone leaves nobody unsure" with scenarios {
           random     0       0
 
     Load averages over 1, 5 and 15 minutes: 0.00 0.00 0.00
+    Exact load averages over 1, 5 and 15 minutes: 0.00 0.00 0.00
     """
 
   expect_report("-t 0.3sd", input, expected)
@@ -185,6 +188,7 @@ test "an error of exactly one spread, in a partial period" with scenarios {
           random  1.500   0.000
 
     Load averages over 1, 5 and 15 minutes: 0.00 0.00 0.00
+    Exact load averages over 1, 5 and 15 minutes: 0.00 0.00 0.00
     """
 
   expect_report("-t 1sd,499us,30%", input, expected)
@@ -236,6 +240,7 @@ test "handlers are ranked among the tasks, and after them in a tie" with scenari
            random    30       0
 
     Load averages over 1, 5 and 15 minutes: 0.00 0.00 0.00
+    Exact load averages over 1, 5 and 15 minutes: 0.00 0.00 0.00
     """
 
   expect_report("--rank-irqs -t 5ms,50%", input, expected)
@@ -274,6 +279,7 @@ test "a spread of years is exact" with scenarios {
           random  1,728,000,000,000       0
 
     Load averages over 1, 5 and 15 minutes: 0.00 0.00 0.00
+    Exact load averages over 1, 5 and 15 minutes: 0.00 0.00 0.00
     """
 
   expect_report("-t 0.7sd --interval 36500d", input, expected)
@@ -315,9 +321,208 @@ test "a century of one task with a short tick" with scenarios {
           random  3,110,400,000,000       0
 
     Load averages over 1, 5 and 15 minutes: 0.00 0.00 0.00
+    Exact load averages over 1, 5 and 15 minutes: 0.00 0.00 0.00
     """
 
   expect_report("--rank-irqs --interval 36500d", input, expected)
+}
+
+test "a busy task that the load samples never find" with scenarios {
+  input = "duration 1h\ntask a every 100ms user 99ms\n"
+  expected = """
+    Simulated 1h with a tick every 1ms. Times are in milliseconds.
+
+    Overcharged under tick sampling by more than 5% and 3sd: nobody
+
+    Escaped tick sampling by more than 5% and 3sd: nobody
+
+    Errors against chance
+    account  verdict  spread   tick  random
+    task a   within        0  0.0sd   0.0sd
+
+    Processor time by each clock
+    account      exact       tick     random
+    task a   3,564,000  3,564,000  3,564,000
+    idle        36,000     36,000     36,000
+    total    3,600,000  3,600,000  3,600,000
+
+    User and system time, with the sampled shares scaled to the exact total every 1s
+    task  by           user  system
+    a     exact   3,564,000       0
+          tick    3,564,000       0
+          random  3,564,000       0
+
+    Load averages over 1, 5 and 15 minutes: 0.00 0.00 0.00
+    Exact load averages over 1, 5 and 15 minutes: 0.99 0.99 0.97
+    """
+
+  expect_report("", input, expected)
+}
+
+test "a light task that the load samples always find" with scenarios {
+  input = "duration 1h\ntask a every 1s from 990ms user 10ms\n"
+  expected = """
+    Simulated 1h with a tick every 1ms. Times are in milliseconds.
+
+    Overcharged under tick sampling by more than 5% and 3sd: nobody
+
+    Escaped tick sampling by more than 5% and 3sd: nobody
+
+    Errors against chance
+    account  verdict  spread   tick  random
+    task a   within        0  0.0sd   0.0sd
+
+    Processor time by each clock
+    account      exact       tick     random
+    task a      36,000     36,000     36,000
+    idle     3,564,000  3,564,000  3,564,000
+    total    3,600,000  3,600,000  3,600,000
+
+    User and system time, with the sampled shares scaled to the exact total every 1s
+    task  by        user  system
+    a     exact   36,000       0
+          tick    36,000       0
+          random  36,000       0
+
+    Load averages over 1, 5 and 15 minutes: 1.00 1.00 0.98
+    Exact load averages over 1, 5 and 15 minutes: 0.01 0.01 0.01
+    """
+
+  expect_report("", input, expected)
+}
+
+test "exact loads count waiting and interrupted tasks, up to the last update" with scenarios {
+  input = """
+    duration 64s
+    task a every 10s priority 2 user 2s sleep 1s kernel 1s
+    task b every 10s priority 1 user 3s
+    task late from 52s user 1s
+    irq x every 10s from 1s cost 1s
+    """
+
+  expected = """
+    Simulated 64s with a tick every 1ms. Times are in milliseconds.
+
+    Overcharged under tick sampling by more than 5% and 3sd: nobody
+
+    Escaped tick sampling by more than 5% and 3sd: nobody
+
+    Errors against chance
+    account    verdict  spread   tick  random
+    task a     within        0  0.0sd   0.0sd
+    task b     within        0  0.0sd   0.0sd
+    task late  within        0  0.0sd   0.0sd
+    irq x      within        0  0.0sd   0.0sd
+
+    Processor time by each clock
+    account     exact    tick  random
+    task a     20,000  20,000  20,000
+    task b     19,000  19,000  19,000
+    task late   3,000   3,000   3,000
+    irq x       7,000   7,000   7,000
+    idle       15,000  15,000  15,000
+    total      64,000  64,000  64,000
+
+    User and system time, with the sampled shares scaled to the exact total every 2500ms
+    task  by        user  system
+    a     exact   14,000   6,000
+          tick    14,000   6,000
+          random  14,000   6,000
+    b     exact   19,000       0
+          tick    19,000       0
+          random  19,000       0
+    late  exact    3,000       0
+          tick     3,000       0
+          random   3,000       0
+
+    Load averages over 1, 5 and 15 minutes: 0.76 0.21 0.08
+    Exact load averages over 1, 5 and 15 minutes: 0.80 0.22 0.08
+    """
+
+  expect_report("--interval 2.5s", input, expected)
+}
+
+test "exact loads after an idle century" with scenarios {
+  input = """
+    duration 36500d
+    task a every 36500d from 3153599893s priority 1 user 61s
+    task b every 36500d from 3153599901s user 33s
+    """
+
+  expected = """
+    Simulated 36500d with a tick every 1ms. Times are in milliseconds.
+
+    Overcharged under tick sampling by more than 5% and 3sd: nobody
+
+    Escaped tick sampling by more than 5% and 3sd: nobody
+
+    Errors against chance
+    account  verdict  spread   tick  random
+    task a   within        0  0.0sd   0.0sd
+    task b   within        0  0.0sd   0.0sd
+
+    Processor time by each clock
+    account              exact               tick             random
+    task a              61,000             61,000             61,000
+    task b              33,000             33,000             33,000
+    idle     3,153,599,906,000  3,153,599,906,000  3,153,599,906,000
+    total    3,153,600,000,000  3,153,600,000,000  3,153,600,000,000
+
+    User and system time, with the sampled shares scaled to the exact total every 36500d
+    task  by        user  system
+    a     exact   61,000       0
+          tick    61,000       0
+          random  61,000       0
+    b     exact   33,000       0
+          tick    33,000       0
+          random  33,000       0
+
+    Load averages over 1, 5 and 15 minutes: 0.86 0.39 0.15
+    Exact load averages over 1, 5 and 15 minutes: 0.91 0.40 0.15
+    """
+
+  expect_report("--interval 36500d", input, expected)
+}
+
+test "a split that's read only once" with scenarios {
+  input = """
+    duration 60s
+    task a every 1ms user 600us kernel 100us
+    irq x every 1m from 59s cost 300us
+    """
+
+  expected = """
+    Simulated 1m with a tick every 1ms. Times are in milliseconds.
+
+    Overcharged under tick sampling by more than 5% and 3sd: nobody
+
+    Escaped tick sampling by more than 5% and 3sd
+    rank  task   exact  sampled    error  of exact
+       1  a     42,000        1  -41,999   -100.0%
+
+    Errors against chance
+    account  verdict      spread      tick  random
+    task a   over     112.249721  -374.2sd  -1.3sd
+    irq x    unsure     0.458257    -0.7sd  -0.7sd
+
+    Processor time by each clock
+    account       exact        tick      random
+    task a   42,000.000       1.000  41,850.000
+    irq x         0.300       0.000       0.000
+    idle     17,999.700  59,999.000  18,150.000
+    total    60,000.000  60,000.000  60,000.000
+
+    User and system time, with the sampled shares scaled to the exact total every 1m
+    task  by               user         system
+    a     exact   36,000.000000   6,000.000000
+          tick         0.000000  42,000.000000
+          random  36,088.888889   5,911.111111
+
+    Load averages over 1, 5 and 15 minutes: 0.00 0.00 0.00
+    Exact load averages over 1, 5 and 15 minutes: 0.44 0.13 0.05
+    """
+
+  expect_report("--interval 60s", input, expected)
 }
 
 // The rows have spaces in place of tabs.

@@ -60,7 +60,7 @@ pub fn text(
 
   sections.push(accounts_section(scenario, usages, accounts.ledger))
   if scenario.tasks.size > 0 { sections.push(modes_section(scenario, accounts)) }
-  sections.push("Load averages over 1, 5 and 15 minutes: {accounts.load.figures().join(" ")}\n")
+  sections.push(loads_section(accounts))
   sections.join("\n")
 }
 
@@ -179,6 +179,12 @@ fn modes_section(scenario: Scenario, accounts: Accounts) -> Text {
   interval = nanos.text(accounts.interval)
   "User and system time, with the sampled shares scaled to the exact total every {interval}\n"
     + time_table.format(["task", "by", "user", "system"], rows)
+}
+
+fn loads_section(accounts: Accounts) -> Text {
+  exact = accounts.exact_load else panic("a run for a report keeps its exact load")
+  "Load averages over 1, 5 and 15 minutes: {accounts.load.figures().join(" ")}\n"
+    + "Exact load averages over 1, 5 and 15 minutes: {exact.figures().join(" ")}\n"
 }
 
 fn tally_row(name: Str, tally: Tally) -> List<Cell> {

@@ -39,3 +39,4 @@ shell   exact    1,806.000000     602.000000
         random   1,810.712815     597.287185
 
 Load averages over 1, 5 and 15 minutes: 0.63 0.18 0.06
+Exact load averages over 1, 5 and 15 minutes: 1.14 0.33 0.12
