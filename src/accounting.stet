@@ -119,6 +119,18 @@ pub fn run_and_watch<E>(
       and now == charged.exact
   }
 
+  // Any exact load gets each of the machine's spans once and whole, whatever the seed and interval.
+  claim if succeeds {
+    result.exact_load?.now == if with_exact_load { some(scenario.duration) } else { none }
+  }
+
+  claim before ExactLoad.advance(exact_load, now, runnable) {
+    last Machine.next_span returned some(span)
+      and exact_load.now == span.start
+      and now == span.end
+      and runnable == span.runnable
+  }
+
   // A snapshot's times add up, and none is below the same task's in any earlier snapshot.
   claim before publish(snapshot, _) {
     adds_up(snapshot.reading, snapshot.exact) and every publish(earlier, _) returned _ {
@@ -134,6 +146,7 @@ pub fn run_and_watch<E>(
   var processor = Machine.new(scenario), next_reading: Int = interval
   while processor.next_span() is some(span) {
     invariant accounts.now() == processor.now and processor.duration == scenario.duration
+    invariant accounts.exact_load?.now == if with_exact_load { some(processor.now) } else { none }
     invariant clocks.tick == scenario.tick
       and accounts.variances?.tick == if with_spreads { some(scenario.tick) } else { none }
     invariant are_snapshots_behind(accounts.readings) and accounts.load.is_up_to(accounts.now())
@@ -171,6 +184,7 @@ pub fn run(
   with_spreads: Bool = false,
 ) -> Accounts {
   claim result.is_settled() and result.now() == scenario.duration
+  claim result.exact_load?.now == scenario.duration
 
   run_and_watch(scenario, seed, interval, _ => {}, with_spreads, with_exact_load: true)
 }

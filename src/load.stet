@@ -70,12 +70,31 @@ pub type ExactLoad {
   demand: Demand = 0,  // since the last update
   ended: Streak = Streak {},
 }
+  claim @next_update % sample_period == 0 and @next_update - sample_period <= @now < @next_update
 
 pub fn ExactLoad.new() -> ExactLoad { ExactLoad {} }
 
 // Makes all of the updates that are due by `now`. The count has been `runnable` since the last
 // call.
 pub fn ExactLoad.advance(edit self, now: Nanos, runnable: Size) {
+  proved require now >= @now
+
+  claim @now == now
+
+  // Time counts toward its own five seconds, and the averages get only their total, as they end.
+  // By `pieces_do_not_matter`, a longer call does the same for each five seconds in turn.
+  claim {
+    total = old @demand + runnable * (now - old @now)
+    (if now < old @next_update { @demand == total and @ended == old @ended })
+      and if now == old @next_update {
+        @demand == 0 and @ended == (old @ended).followed_by(total, 1)
+      }
+  }
+
+  // However many updates are due, each average catches up at most twice.
+  claim catch_up.calls.size <= 6
+  claim never uses scale except [catch_up]
+
   if now >= @next_update {
     full_periods = (now - @next_update) / sample_period
     @ended = @ended
@@ -103,6 +122,15 @@ fn Streak.followed_by(self, demand: Demand, periods: Size) -> Streak {
 
 // Returns the averages at the end of the streak.
 fn Streak.levels(self) -> [Level; 3] {
+  // An average never overshoots the mean count, or moves away from it.
+  claim every i in 0..3 {
+    count = @demand * one / sample_period
+    min(@before[i], count) <= result[i] <= max(@before[i], count)
+  }
+
+  claim catch_up.calls.size <= 3
+  claim never uses scale except [catch_up]
+
   mean = Int(i128(@demand) * one / sample_period)
   var levels = @before
   for i, rate in decay_rates {

@@ -1,4 +1,5 @@
-// Why the rounding errors of catching up stay small.
+// Why the rounding errors of catching up stay small, and why readings and events can't change an
+// exact load.
 part of load
 
 spec fn is_rounded_product(product: Int, amount: Int, fraction: Int) -> Bool {
@@ -64,4 +65,16 @@ proof fn scaled_gap_is_near(gap: Int, kept: Int, gap_left: Int, rate: Int, sampl
 proof fn product_is_bounded(error: Int, error_limit: Int, factor: Int, factor_limit: Int) {
   require error.abs() <= error_limit, 0 <= factor <= factor_limit
   claim -error_limit * factor_limit <= error * factor <= error_limit * factor_limit
+}
+
+// Cutting a stretch in two changes nothing, to the last bit. Only the prover runs this.
+pub fn pieces_do_not_matter(load: ExactLoad, cut: Nanos, end: Nanos, runnable: Size) -> Bool {
+  proved require load.now <= cut <= end
+  claim result
+
+  var at_once = copy load, in_pieces = copy load
+  at_once.advance(end, runnable)
+  in_pieces.advance(cut, runnable)
+  in_pieces.advance(end, runnable)
+  at_once == in_pieces
 }
