@@ -28,6 +28,16 @@ task daily every 1d user 1s
 END
 expect_line 'task daily 36,500,000 36,500,000 36,500,000'
 expect_line 'Load averages over 1, 5 and 15 minutes: 0.00 0.00 0.00'
+expect_line 'Exact load averages over 1, 5 and 15 minutes: 0.00 0.00 0.00'
+
+# A year in which every five seconds differs from the last. The mean count goes 0.8, 0, 0.8, 0, so
+# an average that keeps r of itself ends at 0.8r / (1 + r).
+"$PROGRAM" > out <<END
+duration 365d
+task a every 10s user 4s
+END
+expect_line 'Load averages over 1, 5 and 15 minutes: 0.00 0.00 0.00'
+expect_line 'Exact load averages over 1, 5 and 15 minutes: 0.38 0.40 0.40'
 
 # The spreads of a busy hour: 3.6 million periods of 900us * 100us each.
 "$PROGRAM" --rank-irqs > out <<END
@@ -59,6 +69,9 @@ awk 'BEGIN { print "duration 1000s"; for (i = 0; i < 100000; i++) print "task t"
 "$PROGRAM" wide > out
 [ "$(grep -c '^task t[0-9]*  *10  *10  *10$' out)" = 100000 ]
 [ "$(grep -c '^task t[0-9]*  *within  *0  *0.0sd  *0.0sd$' out)" = 100000 ]
+
+# All are runnable throughout, so each load is 100,000 * (1 - e^(-1000s / window)).
+expect_line 'Exact load averages over 1, 5 and 15 minutes: 99999.99 96432.60 67080.70'
 
 # Their history in hundredths of a second. Each gets a 1ms turn every 100s, and so a line.
 "$PROGRAM" wide --history --interval 100s --unit 10ms > out
