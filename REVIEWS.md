@@ -1,5 +1,8 @@
 # Reviews
 
+Of the cases below, 5, 6 and 8 have since been mended, and the owner has settled that 1, 2, 4 and 7
+stay as they are. Only 3 has had no answer.
+
 ## 2027-01-07, at 032c700 (after `--unit`)
 **No bug found.**
 
