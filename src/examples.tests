@@ -525,6 +525,62 @@ test "a split that's read only once" with scenarios {
   expect_report("--interval 60s", input, expected)
 }
 
+test "waiting interrupts are all served, in a report with no tasks" with scenarios {
+  input = """
+    duration 6ms
+    irq x every 500us until 1500us cost 2ms
+    irq y every 1s from 1500us cost 1ms
+    """
+
+  expected = """
+    Simulated 6ms with a tick every 1ms. Times are in milliseconds.
+
+    Overcharged under tick sampling by more than 5%: nobody
+
+    Escaped tick sampling by more than 5%: nobody
+
+    Processor time by each clock
+    account  exact  tick  random
+    irq x        5     5       5
+    irq y        1     1       1
+    idle         0     0       0
+    total        6     6       6
+
+    Load averages over 1, 5 and 15 minutes: 0.00 0.00 0.00
+    Exact load averages over 1, 5 and 15 minutes: 0.00 0.00 0.00
+    """
+
+  expect_report("-t 5%", input, expected)
+}
+
+test "an exact load that climbs toward 0.125 shows 0.12" with scenarios {
+  input = "duration 6h\ntask a every 1s user 125ms\n"
+  expected = """
+    Simulated 6h with a tick every 1ms. Times are in milliseconds.
+
+    Overcharged under tick sampling by more than 5%: nobody
+
+    Escaped tick sampling by more than 5%: nobody
+
+    Processor time by each clock
+    account       exact        tick      random
+    task a    2,700,000   2,700,000   2,700,000
+    idle     18,900,000  18,900,000  18,900,000
+    total    21,600,000  21,600,000  21,600,000
+
+    User and system time, with the sampled shares scaled to the exact total every 1s
+    task  by           user  system
+    a     exact   2,700,000       0
+          tick    2,700,000       0
+          random  2,700,000       0
+
+    Load averages over 1, 5 and 15 minutes: 0.00 0.00 0.00
+    Exact load averages over 1, 5 and 15 minutes: 0.12 0.12 0.12
+    """
+
+  expect_report("-t 5%", input, expected)
+}
+
 // The rows have spaces in place of tabs.
 fn expect_history(arguments: Str, input: Str, rows: Str) {
   heading = "time task exact tick_user tick_system random_user random_system load1 load5 load15"
@@ -602,4 +658,62 @@ test "a unit of a century" with scenarios {
 test "a name can have an accent, and a comment a no-break space" with scenarios {
   input = "duration 1s # one\u{a0}second\ntask café every 1ms user 100us\n"
   expect_history("", input, "1000000000 café 100000000 100000000 0 100000000 0 0.00 0.00 0.00")
+}
+
+test "a task that wakes on a tick goes ahead of the one whose turn it ends" with scenarios {
+  input = "duration 8ms\ntask a user 1s\ntask b user 1s\ntask c every 1s from 3ms user 2ms\n"
+  rows = """
+    1 a 1 1 0 1 0 0.00 0.00 0.00
+    2 b 1 1 0 1 0 0.00 0.00 0.00
+    3 a 2 2 0 2 0 0.00 0.00 0.00
+    4 b 2 2 0 2 0 0.00 0.00 0.00
+    5 c 1 1 0 1 0 0.00 0.00 0.00
+    6 a 3 3 0 3 0 0.00 0.00 0.00
+    7 b 3 3 0 3 0 0.00 0.00 0.00
+    8 c 2 2 0 2 0 0.00 0.00 0.00
+    """
+
+  expect_history("--interval 1ms --unit 1ms", input, rows)
+}
+
+test "a task that overruns misses wakeups, and finishes its last pass" with scenarios {
+  input = "duration 20ms\ntask a every 3ms until 13ms user 3ms kernel 1ms\n"
+  rows = """
+    2 a 2 2 0 2 0 0.00 0.00 0.00
+    4 a 4 3 1 3 1 0.00 0.00 0.00
+    8 a 6 5 1 5 1 0.00 0.00 0.00
+    10 a 8 6 2 6 2 0.00 0.00 0.00
+    14 a 10 8 2 8 2 0.00 0.00 0.00
+    16 a 12 9 3 9 3 0.00 0.00 0.00
+    """
+
+  expect_history("--interval 2ms --unit 1ms", input, rows)
+}
+
+test "a time that would fall stands still" with scenarios {
+  input = "duration 4ms\ntask a user 900us kernel 100us user 3ms\n"
+  rows = """
+    500000 a 500000 500000 0 500000 0 0.00 0.00 0.00
+    1000000 a 1000000 500000 500000 1000000 0 0.00 0.00 0.00
+    1500000 a 1500000 500000 1000000 1500000 0 0.00 0.00 0.00
+    2000000 a 2000000 1000000 1000000 2000000 0 0.00 0.00 0.00
+    2500000 a 2500000 1250000 1250000 2500000 0 0.00 0.00 0.00
+    3000000 a 3000000 1750000 1250000 3000000 0 0.00 0.00 0.00
+    3500000 a 3500000 2250000 1250000 3500000 0 0.00 0.00 0.00
+    4000000 a 4000000 2750000 1250000 4000000 0 0.00 0.00 0.00
+    """
+
+  expect_history("--interval 500us", input, rows)
+}
+
+test "a sliver of user time can show as a whole unit" with scenarios {
+  input = "duration 3s\ntask a every 10s user 1ms sleep 1s kernel 1s\n"
+  rows = """
+    50 a 0 0 0 0 0 0.00 0.00 0.00
+    101 a 1 1 0 1 0 0.00 0.00 0.00
+    151 a 51 1 50 1 50 0.00 0.00 0.00
+    202 a 100 1 99 1 99 0.00 0.00 0.00
+    """
+
+  expect_history("--unit 10ms --interval 505ms", input, rows)
 }

@@ -305,6 +305,22 @@ test "no-break spaces can't make a setting part of a name" with scenarios {
   })
 }
 
+test "a line separator in a name is refused as a space" with scenarios {
+  with_tool(() => {
+    refused = run_command("", input: "duration 1s\nirq a\u{2028}b every 1ms cost 1us\n")
+    expect refused.exit_code == 1 and refused.stdout == "" and refused.stderr.contains("space")
+  })
+}
+
+test "a mistake in a pasted file has the right line, however the lines end" with scenarios {
+  pasted = "\u{feff}duration 1s\r\r\n# note\rtask a user 1ms\r\nirq a every 1ms cost 1us\n"
+  with_tool(() => {
+    scenarios.write_file("pasted.txt", pasted)
+    refused = run_command("pasted.txt")
+    expect refused.exit_code == 1 and refused.stdout == "" and refused.stderr.contains("line 4")
+  })
+}
+
 test "a missing file or a wrong option exits with 2" with scenarios {
   with_tool(() => {
     expect run_command("x")
