@@ -2,11 +2,11 @@
 import ./adjust { Adjusted, Sampled }
 import ./clocks { Clocks, Tally }
 import ./ledger { Ledger, TaskTally }
-import ./load { ExactLoad, LoadAverages }
-import ./machine { Machine, Owner }
+import ./load { LoadAverages }
+import ./machine { Machine, Owner, Span }
 import ./nanos { Length, Nanos }
 import ./scenario { Scenario }
-import ./spread { Variances }
+import ./spread
 
 // A task's user and system times at the latest reading, by each kind of sample.
 pub data Reading { tick: Adjusted, random: Adjusted }
@@ -19,12 +19,8 @@ pub type Accounts {
   pub readonly readings: List<Reading>,
   pub readonly interval: Length,  // between readings
   pub readonly load: LoadAverages,
-
-  // Only the report shows this, so a history doesn't spend time on it.
-  pub readonly exact_load: ExactLoad?,
-
-  // These are only kept on request, since a busy run takes about a tenth longer with them.
-  pub readonly variances: Variances?,
+  pub readonly clocks: Clocks,
+  next_reading: Int,
 
   // The tasks that have run since the latest reading. A reading leaves the others as they are.
   unread: List<Size>,
@@ -34,10 +30,7 @@ pub type Accounts {
     @unread.has(id) or adds_up(@readings[id], exact_time(@ledger.tasks[id]))
   }
 
-  // The variances have been given every charge that the ledger has.
-  claim if @variances is some(variances) {
-    variances.now == @ledger.total.exact and spread.has_period_start(@ledger.total, variances.tick)
-  }
+  claim @load.is_up_to(@ledger.total.exact) and spread.has_period_start(@ledger.total, @clocks.tick)
 
 spec fn exact_time(task: TaskTally) -> Int { task.user.exact + task.system.exact }
 
@@ -46,7 +39,7 @@ pub spec fn adds_up(reading: Reading, exact: Int) -> Bool {
     and reading.random.user + reading.random.system == exact
 }
 
-spec fn Accounts.is_settled(self) -> Bool {
+pub spec fn Accounts.is_settled(self) -> Bool {
   @readings.size == @ledger.tasks.size
     and every id in 0..@readings.size { adds_up(@readings[id], exact_time(@ledger.tasks[id])) }
 }
@@ -59,76 +52,23 @@ pub spec fn has_not_fallen(before: Reading, after: Reading) -> Bool {
 }
 
 // Whether no snapshot so far is ahead of its task's reading.
-spec fn are_snapshots_behind(readings: [Reading]) -> Bool {
+pub spec fn are_snapshots_behind(readings: [Reading]) -> Bool {
   every publish(earlier, _) returned _ {
     earlier.task < readings.size and has_not_fallen(earlier.reading, readings[earlier.task])
   }
 }
 
-// Adjusted times depend on when they're read. This reads them at each multiple of `interval`, as
-// top would, and at the end. `on_reading` gets each task that has run since the reading before.
+// Runs a scenario to its end. `on_reading` gets each task that has run since the reading before.
 pub fn run_and_watch<E>(
   scenario: Scenario,
   seed: Int,
   interval: Length,
   on_reading: fn(Snapshot) fails E,
-  with_spreads: Bool = false,
-  with_exact_load: Bool = false,
 ) -> Accounts uses nothing {
   claim if succeeds { result.is_settled() and result.now() == scenario.duration }
-  claim if succeeds { result.load.is_up_to(scenario.duration) }
-
-  // Each charge is for part of the span that the machine has just run, and goes to its owner.
-  claim before Ledger.charge(ledger, owner, now) {
-    last Machine.next_span returned some(span)
-      and owner == span.owner
-      and span.start <= ledger.total.exact < now.exact <= span.end
-  }
-
-  // The clocks have the scenario's tick and the given seed.
-  claim before Clocks.new(tick, clock_seed) { tick == scenario.tick and clock_seed == seed }
-
-  // Any variances have that tick too, and are charged as the ledger is.
-  claim if succeeds {
-    result.variances?.tick == if with_spreads { some(scenario.tick) } else { none }
-  }
-
-  claim before Variances.charge(_, owner, _, end) {
-    last Machine.next_span returned some(span)
-      and owner == span.owner
-      and last Clocks.read returned reading
-      and reading == end
-  }
-
-  // What's charged is what the clocks have just read.
-  claim before Ledger.charge(_, _, now) { last Clocks.read returned reading and reading == now }
-
-  // A span in which no task runs takes at most two charges, however long it is.
-  claim before Ledger.charge(ledger, _, now) {
-    last Machine.next_span returned some(span)
-      and (span.owner is :user(_) | :system(_)
-        or ledger.total.exact == span.start
-        or now.exact == span.end)
-  }
-
-  // The load advances only as far as a charge has just gone, with the count from the same span.
-  claim before LoadAverages.advance(_, now, runnable) {
-    last Machine.next_span returned some(span)
-      and runnable == span.runnable
-      and last Ledger.charge(_, _, charged) returned _
-      and now == charged.exact
-  }
-
-  // Any exact load gets each of the machine's spans once and whole, whatever the seed and interval.
-  claim if succeeds {
-    result.exact_load?.now == if with_exact_load { some(scenario.duration) } else { none }
-  }
-
-  claim before ExactLoad.advance(exact_load, now, runnable) {
-    last Machine.next_span returned some(span)
-      and exact_load.now == span.start
-      and now == span.end
-      and runnable == span.runnable
+  claim before Accounts.new(given, given_seed, _) { given == scenario and given_seed == seed }
+  claim before Accounts.record(_, span, _) {
+    last Machine.next_span returned some(ran) and ran == span
   }
 
   // A snapshot's times add up, and none is below the same task's in any earlier snapshot.
@@ -138,63 +78,25 @@ pub fn run_and_watch<E>(
     }
   }
 
-  // Nor are the final readings, which the report shows.
+  // Nor are the final readings.
   claim if succeeds { are_snapshots_behind(result.readings) }
 
-  var accounts = Accounts.new(scenario, interval, with_spreads, with_exact_load)
-  var clocks = Clocks.new(scenario.tick, seed)
-  var processor = Machine.new(scenario), next_reading: Int = interval
+  var accounts = Accounts.new(scenario, seed, interval), processor = Machine.new(scenario)
   while processor.next_span() is some(span) {
     invariant accounts.now() == processor.now and processor.duration == scenario.duration
-    invariant accounts.exact_load?.now == if with_exact_load { some(processor.now) } else { none }
-    invariant clocks.tick == scenario.tick
-      and accounts.variances?.tick == if with_spreads { some(scenario.tick) } else { none }
-    invariant are_snapshots_behind(accounts.readings) and accounts.load.is_up_to(accounts.now())
+    invariant are_snapshots_behind(accounts.readings)
 
-    while accounts.now() < span.end {
-      invariant span.start <= accounts.now() <= span.end
-      invariant clocks.tick == scenario.tick
-        and accounts.variances?.tick == if with_spreads { some(scenario.tick) } else { none }
-      invariant span.owner.task() is not none
-        or accounts.now() == span.start
-        or accounts.now() == span.end
-        or accounts.unread.is_empty()
-      invariant are_snapshots_behind(accounts.readings) and accounts.load.is_up_to(accounts.now())
-
-      // Readings that would find nothing new are skipped, so that an idle stretch costs nothing.
-      needs_reading = span.owner.task() is not none or not accounts.unread.is_empty()
-      if next_reading <= accounts.now() { next_reading = (accounts.now() + 1).round_up(interval) }
-      end = if needs_reading { min(span.end, next_reading) } else { span.end }
-      accounts.charge(span.owner, clocks.read(end))
-      accounts.load.advance(end, span.runnable)
-      if end == next_reading { accounts.take_reading(on_reading) }
-    }
-
-    if edit accounts.exact_load is some(exact_load) { exact_load.advance(span.end, span.runnable) }
+    accounts.record(span, on_reading)
   }
 
   accounts.take_reading(on_reading)
   accounts
 }
 
-pub fn run(
-  scenario: Scenario,
-  seed: Int,
-  interval: Length,
-  with_spreads: Bool = false,
-) -> Accounts {
-  claim result.is_settled() and result.now() == scenario.duration
-  claim result.exact_load?.now == scenario.duration
+pub fn Accounts.new(scenario: Scenario, seed: Int, interval: Length) -> Accounts {
+  // The clocks have the scenario's tick and the given seed.
+  claim before Clocks.new(tick, clock_seed) { tick == scenario.tick and clock_seed == seed }
 
-  run_and_watch(scenario, seed, interval, _ => {}, with_spreads, with_exact_load: true)
-}
-
-fn Accounts.new(
-  scenario: Scenario,
-  interval: Length,
-  with_spreads: Bool,
-  with_exact_load: Bool,
-) -> Accounts {
   Accounts {
     ledger: Ledger.new(scenario.tasks.size, scenario.interrupts.size),
     readings: List.filled(scenario.tasks.size, Reading {
@@ -203,30 +105,75 @@ fn Accounts.new(
     }),
     interval,
     load: LoadAverages.new(),
-    exact_load: if with_exact_load { ExactLoad.new() } else { none },
-    variances: if with_spreads { Variances.new(scenario) } else { none },
+    clocks: Clocks.new(scenario.tick, seed),
+    next_reading: interval,
     unread: [],
   }
 }
 
 pub fn Accounts.now(self) -> Nanos { @ledger.total.exact }
 
-fn Accounts.charge(edit self, owner: Owner, now: Tally) {
-  proved require now.exact > @ledger.total.exact
-  proved require if @variances is some(variances) { spread.has_period_start(now, variances.tick) }
+// Charges for the machine's next span. Adjusted times depend on when they're read, so this reads
+// them at each multiple of the interval, as top would. The end of the run needs a reading too.
+pub inline fn Accounts.record<E>(edit self, span: Span, on_reading: fn(Snapshot) fails E) {
+  proved require @now() == span.start <= span.end
 
-  claim @readings == old @readings and @ledger.total == now
-  claim if owner.task() is none { @unread == old @unread }
-  claim @variances?.tick == (old @variances)?.tick
+  claim if succeeds { @now() == span.end }
+  claim @clocks.tick == old @clocks.tick
 
-  if owner.task() is some(id) and @readings[id].is_current(@ledger.tasks[id]) { @unread.push(id) }
-  if edit @variances is some(variances) { variances.charge(owner, @ledger.total, now) }
-  @ledger.charge(owner, now)
+  // Each charge is what the clocks have just read, is for part of the span, and goes to its owner.
+  claim before Ledger.charge(ledger, owner, now) {
+    owner == span.owner
+      and span.start <= ledger.total.exact < now.exact <= span.end
+      and last Clocks.read returned reading
+      and reading == now
+  }
+
+  // A span in which no task runs takes at most two charges, however long it is.
+  claim before Ledger.charge(ledger, _, now) {
+    span.owner is :user(_) | :system(_) or ledger.total.exact == span.start or now.exact == span.end
+  }
+
+  // The load advances only as far as a charge has just gone, with the span's count.
+  claim before LoadAverages.advance(_, now, runnable) {
+    runnable == span.runnable
+      and last Ledger.charge(_, _, charged) returned _
+      and now == charged.exact
+  }
+
+  while @now() < span.end {
+    invariant span.start <= @now() <= span.end
+    invariant span.owner.task() is not none
+      or @now() == span.start
+      or @now() == span.end
+      or @unread.is_empty()
+
+    // Readings that would find nothing new are skipped, so that an idle stretch costs nothing.
+    needs_reading = span.owner.task() is not none or not @unread.is_empty()
+    if @next_reading <= @now() { @next_reading = (@now() + 1).round_up(@interval) }
+    end = if needs_reading { min(span.end, @next_reading) } else { span.end }
+    @charge(span, end)
+    if end == @next_reading { @take_reading(on_reading) }
+  }
 }
 
-fn Accounts.take_reading<E>(edit self, on_reading: fn(Snapshot) fails E) {
+// Charges for the part of the span up to `end`.
+inline fn Accounts.charge(edit self, span: Span, end: Nanos) {
+  proved require end > @ledger.total.exact
+
+  claim @readings == old @readings and @ledger.total.exact == end
+  claim if span.owner.task() is none { @unread == old @unread }
+
+  if span.owner.task() is some(id) and @readings[id].is_current(@ledger.tasks[id]) {
+    @unread.push(id)
+  }
+
+  @ledger.charge(span.owner, @clocks.read(end))
+  @load.advance(end, span.runnable)
+}
+
+pub fn Accounts.take_reading<E>(edit self, on_reading: fn(Snapshot) fails E) {
   claim @is_settled() and @ledger == old @ledger and @load == old @load
-  claim identical(@variances, old @variances)
   claim if succeeds { @unread.is_empty() }
   claim every id in 0..@readings.size { has_not_fallen((old @readings)[id], @readings[id]) }
 

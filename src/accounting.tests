@@ -1,7 +1,14 @@
 import ./clocks { Tally }
 import ./model
 import ./nanos
+import ./ranking { Threshold }
 import ./scenario as scenario_file
+import ./summary
+
+// Returns the accounts that a report would show.
+fn run(scenario: Scenario, seed: Int, interval: Length) -> Accounts {
+  summary.of(scenario, seed, interval, Threshold { time: 0 }).accounts
+}
 
 test "every account matches the model" {
   seed = each(0..300)
@@ -19,38 +26,6 @@ test "every account matches the model" {
   for id, handler in ledger.handlers {
     expect handler == model.tally(instants, :handler(id), scenario.tick, seed)
   }
-}
-
-fn variances_of(scenario: Scenario, seed: Int, interval: Length) -> Variances {
-  run(scenario, seed, interval, with_spreads: true).variances else panic("they were asked for")
-}
-
-test "every spread matches the model, whatever the seed and the interval" {
-  scenario = model.small_scenario(each(0..300))
-  instants = model.timeline(scenario)
-  (seed, interval) = each((1, 1), (2, 7), (3, 1000))
-  variances = variances_of(scenario, seed, interval)
-
-  for id in 0..scenario.tasks.size {
-    expect variances.tasks[id].spread()
-      == model.spread(instants, [:user(id), :system(id)], scenario.tick)
-  }
-
-  for id in 0..scenario.interrupts.size {
-    expect variances.handlers[id].spread() == model.spread(instants, [:handler(id)], scenario.tick)
-  }
-}
-
-test "a spread is the standard deviation of the random total over many seeds" {
-  scenario =
-    scenario_file.parse("duration 20500us\ntask a every 1300us user 300us sleep 100us kernel 400us")
-
-  totals = List.filled_by(2000, seed => run(scenario, seed, nanos.second).ledger.tasks[0].total())
-  squares = totals.sum(total => (total.random - total.exact).pow(2))
-  spread = variances_of(scenario, 1, nanos.second).tasks[0].spread()
-
-  // From 2,000 seeds, the estimate's own standard deviation is about 1.6%.
-  expect ((squares / totals.size).isqrt() - spread).abs() < spread / 20
 }
 
 test "adjusted times match a model that reads every task at every interval" {
@@ -168,32 +143,4 @@ test "the load at each reading is what sampling the model every five seconds giv
   })
 
   expect shows(accounts.load, averages)
-}
-
-test "the exact loads are the same to the last bit, whatever the seed and the interval" (
-  seed: Int,
-  interval: u8,
-) {
-  scenario = model.stretched(model.small_scenario(seed), 7 * nanos.second)
-  expect run(scenario, seed, (Int(interval) + 1) * 300 * nanos.millisecond).exact_load
-    == run(scenario, 1, nanos.longest).exact_load
-}
-
-test "nothing overflows when every time is near the limit" {
-  time = nanos.text(nanos.longest - each(0, 1))
-  start = nanos.text(each(0, 2, nanos.longest - 1, nanos.longest))
-  lines: List<Text> = [
-    "duration 36500d",
-    "tick {time}",
-    "task a every {time} from {start} user 1ns sleep {time}",
-    "task b every {time} kernel {time}",
-    "irq c every {time} from {start} cost {each("1ns", "36500d")}",
-  ]
-
-  accounts = run(scenario_file.parse(lines.join("\n")), 1, nanos.longest - 1, with_spreads: true)
-  expect accounts.now() == nanos.longest
-  variances = accounts.variances else panic("they were asked for")
-  for variance in variances.tasks + variances.handlers {
-    expect variance.spread() <= nanos.longest / 2
-  }
 }

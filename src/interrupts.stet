@@ -81,7 +81,7 @@ pub fn Controller.new(interrupts: [Interrupt]) -> Controller {
 
 pub fn Controller.next_raise(self, limit: Int) -> Int { @timers.next_time(limit) }
 
-pub fn Controller.raise_due(edit self, now: Nanos) {
+pub inline fn Controller.raise_due(edit self, now: Nanos) {
   claim @nested() == (old self).nested()
   claim every limit: Int { limit <= now or @next_raise(limit) > now }
 

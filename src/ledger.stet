@@ -46,7 +46,7 @@ pub fn Ledger.new(task_count: Size, interrupt_count: Size) -> Ledger {
 }
 
 // Charges `owner` for the time since the last charge, given what the clocks read now.
-pub fn Ledger.charge(edit self, owner: Owner, now: Tally) {
+pub inline fn Ledger.charge(edit self, owner: Owner, now: Tally) {
   proved require now.exact > @total.exact
 
   claim @total == now

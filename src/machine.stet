@@ -42,7 +42,7 @@ pub fn Machine.new(scenario: Scenario) -> Machine {
 }
 
 // Simulates up to the next event, or returns none once the run is over. Without `inline` here and
-// on run_span, a busy run takes about a tenth longer.
+// on the other functions that run for every span, a busy run takes about a tenth longer.
 pub inline fn Machine.next_span(edit self) -> Span? {
   // The spans cover the whole run, with no gap and no overlap.
   claim @duration == old @duration

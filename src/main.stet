@@ -10,6 +10,7 @@ import ./nanos { Interval }
 import ./ranking { Sampler, Threshold }
 import ./report
 import ./scenario { Mistake, Scenario }
+import ./summary
 import ./units { Meters }
 
 // The same scenario and options always give the same output.
@@ -65,9 +66,8 @@ fn print_accounts(scenario: Scenario, options: Options) {
         print(history.line(scenario, shown))
       })
     } else {
-      with_spreads = options.threshold.spreads is not none
-      accounts = accounting.run(scenario, options.seed, interval, with_spreads)
-      print(report.text(scenario, accounts, options.rank_by, options.threshold, options.rank_irqs))
+      figures = summary.of(scenario, options.seed, interval, options.threshold)
+      print(report.text(scenario, figures, options.rank_by, options.rank_irqs))
     }
   })
 }

@@ -211,9 +211,9 @@ test "every option reaches the report" with scenarios {
         Threshold { spreads: 100 * seed },
         Threshold { share: 1000 * seed, time: 1, spreads: 5000 },
       ][seed / 6 % 3]
-      accounts = accounting.run(input, seed, interval, with_spreads: true)
       ranks_irqs = seed % 5 < 2
-      expected = report.text(input, accounts, sampler, threshold, ranks_irqs)
+      expected =
+        report.text(input, summary.of(input, seed, interval, threshold), sampler, ranks_irqs)
       arguments = "--seed {seed} --interval {interval}ns --rank-by {sampler.name} -t {threshold}"
         + if ranks_irqs { " --rank-irqs" } else { "" }
       expect run_command(arguments, input: model.file_of(input))

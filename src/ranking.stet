@@ -73,6 +73,8 @@ pub fn Finding.error(self) -> Int { @sampled - @exact }
 pub data Ranking { overcharged: List<Finding>, escaped: List<Finding> }
 
 pub fn rank(usages: [Usage], sampler: Sampler, threshold: Threshold) -> Ranking {
+  proved require every usage in usages { threshold.can_judge(usage) }
+
   claim every found in result.overcharged + result.escaped {
     is_true_of(found, usages, sampler) and is_over(usages[found.account], sampler, threshold)
   }
@@ -99,7 +101,8 @@ pub fn rank(usages: [Usage], sampler: Sampler, threshold: Threshold) -> Ranking 
     Finding { account, exact: usage.tally.exact, sampled: usage.sampled(sampler) }
   })
 
-  flagged = findings.filter(found => threshold.judge(usages[found.account], sampler) is :over)
+  verdicts = usages.map(usage => threshold.judge(usage, sampler))
+  flagged = findings.filter(found => verdicts[found.account] is :over)
   Ranking {
     overcharged: flagged.filter(found => found.error() > 0).sorted_by(found => -found.error()),
     escaped: flagged.filter(found => found.error() < 0).sorted_by(found => found.error()),
@@ -108,7 +111,14 @@ pub fn rank(usages: [Usage], sampler: Sampler, threshold: Threshold) -> Ranking 
 
 pub type Verdict = over | unsure | within
 
+// An error can't be compared with a spread that wasn't measured.
+pub spec fn Threshold.can_judge(self, usage: Usage) -> Bool {
+  @spreads is none or usage.spread is not none
+}
+
 pub fn Threshold.judge(self, usage: Usage, sampler: Sampler) -> Verdict {
+  proved require @can_judge(usage)
+
   claim (result is :over) == is_over(usage, sampler, self)
   claim (result is :unsure)
     == ((@share is not none or @time is not none)
@@ -122,8 +132,7 @@ pub fn Threshold.judge(self, usage: Usage, sampler: Sampler) -> Verdict {
 
   if @time is some(time) and error <= time { return :within }
   spreads = @spreads else return :over
-  spread = usage.spread else panic("spreads are measured whenever a limit needs them")
-  if error * one_spread > i128(spread) * spreads { return :over }
+  if usage.spread is some(spread) and error * one_spread > i128(spread) * spreads { return :over }
   if @share is none and @time is none { :within } else { :unsure }
 }
 

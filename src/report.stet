@@ -5,48 +5,34 @@ import ./ledger { Ledger }
 import ./nanos { Nanos }
 import ./ranking { Finding, Sampler, Threshold, Usage }
 import ./scenario { Scenario }
+import ./summary { Summary }
 import ./time_table { Cell }
 
 pub fn text(
   scenario: Scenario,
-  accounts: Accounts,
+  summary: Summary,
   sampler: Sampler,
-  threshold: Threshold,
   ranks_irqs: Bool = false,
 ) -> Text uses nothing {
-  // What's ranked is each task's user and system time together, by the rule that was asked for.
+  // What's ranked is the tasks and any handlers after them, by the rule that was asked for.
   claim ranking.rank called
   claim before ranking.rank(ranked, ranked_by, limit) {
     ranked_by == sampler
-      and limit == threshold
-      and ranked.size
-        == accounts.ledger.tasks.size + if ranks_irqs { accounts.ledger.handlers.size } else { 0 }
-      and every id, task in accounts.ledger.tasks {
-        ranked[id].tally.exact == task.user.exact + task.system.exact
-          and ranked[id].tally.tick == task.user.tick + task.system.tick
-          and ranked[id].tally.random == task.user.random + task.system.random
-      }
-  }
-
-  // Any handlers come after the tasks, and each account has its own spread.
-  claim before ranking.rank(ranked, _, _) {
-    tasks = accounts.ledger.tasks.size
-    every id, usage in ranked {
-      (id < tasks or usage.tally == accounts.ledger.handlers[id - tasks])
-        and if accounts.variances is some(variances) {
-          usage.spread == (variances.tasks + variances.handlers)[id].spread()
+      and limit == summary.threshold
+      and ranked
+        == if ranks_irqs {
+          summary.usages[..]
         } else {
-          true
+          summary.usages[..summary.accounts.ledger.tasks.size]
         }
-    }
   }
 
   // The verdicts go by the same rule as the ranking, and the same figures.
   claim before Threshold.judge(limit, usage, judged_by) {
-    limit == threshold and judged_by == sampler and usages_of(accounts).has(usage)
+    limit == summary.threshold and judged_by == sampler and summary.usages.has(usage)
   }
 
-  usages = usages_of(accounts)
+  Summary { threshold, accounts, usages, .. } = summary
   candidates = if ranks_irqs { usages[..] } else { usages[..accounts.ledger.tasks.size] }
   var sections: List<Text> = [
     "Simulated {nanos.text(scenario.duration)} with a tick every {nanos.text(scenario.tick)}. "
@@ -54,22 +40,14 @@ pub fn text(
     ranking_section(scenario, candidates, sampler, threshold),
   ]
 
-  if threshold.spreads is not none and usages.size > 0 {
-    sections.push(chance_section(scenario, usages, sampler, threshold))
+  if chance_section(scenario, usages, sampler, threshold) is some(section) {
+    sections.push(section)
   }
 
   sections.push(accounts_section(scenario, usages, accounts.ledger))
   if scenario.tasks.size > 0 { sections.push(modes_section(scenario, accounts)) }
-  sections.push(loads_section(accounts))
+  sections.push(loads_section(summary))
   sections.join("\n")
-}
-
-// Returns the tasks' usages, and then the handlers'.
-fn usages_of(accounts: Accounts) -> List<Usage> {
-  tallies = accounts.ledger.tasks.map(task => task.total()) + accounts.ledger.handlers
-  variances = accounts.variances else return tallies.map(tally => Usage { tally })
-  spreads = (variances.tasks + variances.handlers).map(variance => variance.spread())
-  List.filled_by(tallies.size, id => Usage { tally: tallies[id], spread: spreads[id] })
 }
 
 // `id` counts the tasks, and then the handlers.
@@ -84,6 +62,8 @@ fn ranking_section(
   sampler: Sampler,
   threshold: Threshold,
 ) -> Text {
+  proved require every usage in usages { threshold.can_judge(usage) }
+
   flagged = ranking.rank(usages, sampler, threshold)
   rule = "{sampler.name} sampling by more than {threshold.limits().join(" and ")}"
   findings_table("Overcharged under {rule}", flagged.overcharged, scenario)
@@ -116,15 +96,18 @@ fn percent_error(found: Finding) -> Text {
   "{time_table.sign(found.error())}{tenths / 10}.{tenths % 10}%"
 }
 
+// Has a row for each account with a spread, and is left out if there are none.
 fn chance_section(
   scenario: Scenario,
   usages: [Usage],
   sampler: Sampler,
   threshold: Threshold,
-) -> Text {
+) -> Text? {
+  proved require every usage in usages { threshold.can_judge(usage) }
+
   var rows = List<List<Cell>>()
   for id, usage in usages {
-    spread = usage.spread else panic("spreads are measured whenever a limit needs them")
+    spread = usage.spread else continue
     rows.push([
       :label(account_name(scenario, id)),
       :label(threshold.judge(usage, sampler).name),
@@ -134,6 +117,7 @@ fn chance_section(
     ])
   }
 
+  if rows.is_empty() { return none }
   "Errors against chance\n"
     + time_table.format(["account", "verdict", "spread", "tick", "random"], rows)
 }
@@ -181,10 +165,9 @@ fn modes_section(scenario: Scenario, accounts: Accounts) -> Text {
     + time_table.format(["task", "by", "user", "system"], rows)
 }
 
-fn loads_section(accounts: Accounts) -> Text {
-  exact = accounts.exact_load else panic("a run for a report keeps its exact load")
-  "Load averages over 1, 5 and 15 minutes: {accounts.load.figures().join(" ")}\n"
-    + "Exact load averages over 1, 5 and 15 minutes: {exact.figures().join(" ")}\n"
+fn loads_section(summary: Summary) -> Text {
+  "Load averages over 1, 5 and 15 minutes: {summary.accounts.load.figures().join(" ")}\n"
+    + "Exact load averages over 1, 5 and 15 minutes: {summary.exact_load.figures().join(" ")}\n"
 }
 
 fn tally_row(name: Str, tally: Tally) -> List<Cell> {

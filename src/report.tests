@@ -1,7 +1,7 @@
 // These read the numbers back out of a report, and compare them with the model's.
-import ./accounting
 import ./model
 import ./scenario as scenario_file
+import ./summary
 
 // Returns the rows of the table with this title, with one space between cells.
 fn rows_under(report: Str, title: Str) -> List<Text> {
@@ -52,9 +52,8 @@ test "the rankings have the model's tasks and handlers, in its order" {
   percent = [0, 10, 50][seed % 3]
   limits = each("{percent}%", "{percent}% and 2ns and 0.5sd")
   threshold = Threshold.read(limits.replace(" and ", ",")) else panic("that's a threshold")
-  accounts = accounting.run(scenario, seed, 7, with_spreads: true)
   ranks_irqs = each(false, true)
-  report = text(scenario, accounts, sampler, threshold, ranks_irqs)
+  report = text(scenario, summary.of(scenario, seed, 7, threshold), sampler, ranks_irqs)
   expected = model_accounts(scenario, seed)
 
   for (title, direction, sign) in [("Overcharged under", 1, "+"), ("Escaped", -1, "-")] {
@@ -103,7 +102,7 @@ test "errors against chance are the model's" {
   }
 
   threshold = Threshold.read(limits) else panic("that's a threshold")
-  report = text(scenario, accounting.run(scenario, seed, 7, with_spreads: true), sampler, threshold)
+  report = text(scenario, summary.of(scenario, seed, 7, threshold), sampler)
   if expected.is_empty() {
     expect not report.contains("Errors against chance")
   } else {
@@ -140,7 +139,7 @@ test "every account is shown under its own name" {
 
   tallies.push(("total", total))
 
-  report = text(scenario, accounting.run(scenario, seed, 7), :tick, Threshold { time: 0 })
+  report = text(scenario, summary.of(scenario, seed, 7, Threshold { time: 0 }), :tick)
   expect rows_under(report, "Processor time by each clock")
     == tallies.map(((name, tally)) => "{name} {tally.exact} {tally.tick} {tally.random}")
 }
@@ -157,7 +156,7 @@ test "user and system times are shown as the model last read them" {
     expected.push("random {reading.random.0} {reading.random.1}")
   }
 
-  report = text(scenario, accounting.run(scenario, seed, 7), :tick, Threshold { time: 0 })
+  report = text(scenario, summary.of(scenario, seed, 7, Threshold { time: 0 }), :tick)
   if scenario.tasks.is_empty() {
     expect not report.contains("User and system time")
   } else {
@@ -172,8 +171,8 @@ test "every report ends with the model's exact loads" {
   // Five seconds may hold many of the model's instants, or be only part of one.
   tenths = [1, 7, 10, 50, 123][seed % 5]
   long = model.stretched(scenario, tenths * 100 * nanos.millisecond)
-  accounts = accounting.run(long, seed, (1 + seed % 23) * 700 * nanos.millisecond)
-  report = text(long, accounts, :tick, Threshold { time: 0 })
+  interval = (1 + seed % 23) * 700 * nanos.millisecond
+  report = text(long, summary.of(long, seed, interval, Threshold { time: 0 }), :tick)
 
   last_line = report.lines().last() else panic("a report has lines")
   (title, some(figures)) = last_line.cut(':') else panic("a line of loads has a colon")
