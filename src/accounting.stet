@@ -2,9 +2,9 @@
 import ./adjust { Adjusted, Sampled }
 import ./clocks { Clocks, Tally }
 import ./ledger { Ledger, TaskTally }
-import ./load { LoadAverages }
 import ./machine { Machine, Owner, Span }
 import ./nanos { Length, Nanos }
+import ./sampled_load { SampledLoad }
 import ./scenario { Scenario }
 import ./spread
 
@@ -12,13 +12,13 @@ import ./spread
 pub data Reading { tick: Adjusted, random: Adjusted }
 
 // What a reading found of one task.
-pub data Snapshot { time: Nanos, task: Size, exact: Nanos, reading: Reading, load: LoadAverages }
+pub data Snapshot { time: Nanos, task: Size, exact: Nanos, reading: Reading, load: SampledLoad }
 
 pub type Accounts {
   pub readonly ledger: Ledger,
   pub readonly readings: List<Reading>,
   pub readonly interval: Length,  // between readings
-  pub readonly load: LoadAverages,
+  pub readonly load: SampledLoad,
   pub readonly clocks: Clocks,
   next_reading: Int,
 
@@ -104,7 +104,7 @@ pub fn Accounts.new(scenario: Scenario, seed: Int, interval: Length) -> Accounts
       random: Adjusted.new(),
     }),
     interval,
-    load: LoadAverages.new(),
+    load: SampledLoad.new(),
     clocks: Clocks.new(scenario.tick, seed),
     next_reading: interval,
     unread: [],
@@ -135,7 +135,7 @@ pub inline fn Accounts.record<E>(edit self, span: Span, on_reading: fn(Snapshot)
   }
 
   // The load advances only as far as a charge has just gone, with the span's count.
-  claim before LoadAverages.advance(_, now, runnable) {
+  claim before SampledLoad.advance(_, now, runnable) {
     runnable == span.runnable
       and last Ledger.charge(_, _, charged) returned _
       and now == charged.exact

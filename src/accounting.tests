@@ -108,7 +108,7 @@ test "stretching a run over decades stretches its accounts exactly" {
 }
 
 // Whether each figure is its average, rounded to two places.
-fn shows(load: LoadAverages, averages: [F64; 3]) -> Bool {
+fn shows(load: SampledLoad, averages: [F64; 3]) -> Bool {
   for i, figure in load.figures() {
     shown = figure.to_float() else return false
     if (shown - averages[i]).abs() > 0.005_001 { return false }

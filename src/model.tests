@@ -77,6 +77,9 @@ pub fn file_of(scenario: Scenario) -> Text {
   file
 }
 
+// A time in which the number of runnable tasks stays the same.
+pub data Stretch { seconds: u16, runnable: u8 }
+
 pub data Instant { owner: Owner, runnable: Size }
 
 // Returns what happens in each nanosecond of the run.

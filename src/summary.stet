@@ -1,7 +1,7 @@
 // Runs a scenario for a report. Besides the accounts, that needs the exact load, and the spreads if
 // the threshold has a limit in them. A history shows neither, so it doesn't spend time on them.
 import ./accounting { Accounts }
-import ./load { ExactLoad }
+import ./exact_load { ExactLoad }
 import ./machine { Machine }
 import ./nanos { Length }
 import ./ranking { Threshold, Usage }
