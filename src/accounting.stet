@@ -14,7 +14,8 @@ pub data Reading { tick: Adjusted, random: Adjusted }
 // What a reading found of one task.
 pub data Snapshot { time: Nanos, task: Size, exact: Nanos, reading: Reading, load: SampledLoad }
 
-pub type Accounts {
+// What every run keeps, whether it's for a report or a history.
+pub type Books {
   pub readonly ledger: Ledger,
   pub readonly readings: List<Reading>,
   pub readonly interval: Length,  // between readings
@@ -39,7 +40,7 @@ pub spec fn adds_up(reading: Reading, exact: Int) -> Bool {
     and reading.random.user + reading.random.system == exact
 }
 
-pub spec fn Accounts.is_settled(self) -> Bool {
+pub spec fn Books.is_settled(self) -> Bool {
   @readings.size == @ledger.tasks.size
     and every id in 0..@readings.size { adds_up(@readings[id], exact_time(@ledger.tasks[id])) }
 }
@@ -64,10 +65,10 @@ pub fn run_and_watch<E>(
   seed: Int,
   interval: Length,
   on_reading: fn(Snapshot) fails E,
-) -> Accounts uses nothing {
+) -> Books uses nothing {
   claim if succeeds { result.is_settled() and result.now() == scenario.duration }
-  claim before Accounts.new(given, given_seed, _) { given == scenario and given_seed == seed }
-  claim before Accounts.record(_, span, _) {
+  claim before Books.new(given, given_seed, _) { given == scenario and given_seed == seed }
+  claim before Books.record(_, span, _) {
     last Machine.next_span returned some(ran) and ran == span
   }
 
@@ -81,23 +82,23 @@ pub fn run_and_watch<E>(
   // Nor are the final readings.
   claim if succeeds { are_snapshots_behind(result.readings) }
 
-  var accounts = Accounts.new(scenario, seed, interval), processor = Machine.new(scenario)
+  var books = Books.new(scenario, seed, interval), processor = Machine.new(scenario)
   while processor.next_span() is some(span) {
-    invariant accounts.now() == processor.now and processor.duration == scenario.duration
-    invariant are_snapshots_behind(accounts.readings)
+    invariant books.now() == processor.now and processor.duration == scenario.duration
+    invariant are_snapshots_behind(books.readings)
 
-    accounts.record(span, on_reading)
+    books.record(span, on_reading)
   }
 
-  accounts.take_reading(on_reading)
-  accounts
+  books.take_reading(on_reading)
+  books
 }
 
-pub fn Accounts.new(scenario: Scenario, seed: Int, interval: Length) -> Accounts {
+pub fn Books.new(scenario: Scenario, seed: Int, interval: Length) -> Books {
   // The clocks have the scenario's tick and the given seed.
   claim before Clocks.new(tick, clock_seed) { tick == scenario.tick and clock_seed == seed }
 
-  Accounts {
+  Books {
     ledger: Ledger.new(scenario.tasks.size, scenario.interrupts.size),
     readings: List.filled(scenario.tasks.size, Reading {
       tick: Adjusted.new(),
@@ -111,11 +112,11 @@ pub fn Accounts.new(scenario: Scenario, seed: Int, interval: Length) -> Accounts
   }
 }
 
-pub fn Accounts.now(self) -> Nanos { @ledger.total.exact }
+pub fn Books.now(self) -> Nanos { @ledger.total.exact }
 
 // Charges for the machine's next span. Adjusted times depend on when they're read, so this reads
 // them at each multiple of the interval, as top would. The end of the run needs a reading too.
-pub inline fn Accounts.record<E>(edit self, span: Span, on_reading: fn(Snapshot) fails E) {
+pub inline fn Books.record<E>(edit self, span: Span, on_reading: fn(Snapshot) fails E) {
   proved require @now() == span.start <= span.end
 
   claim if succeeds { @now() == span.end }
@@ -158,7 +159,7 @@ pub inline fn Accounts.record<E>(edit self, span: Span, on_reading: fn(Snapshot)
 }
 
 // Charges for the part of the span up to `end`.
-inline fn Accounts.charge(edit self, span: Span, end: Nanos) {
+inline fn Books.charge(edit self, span: Span, end: Nanos) {
   proved require end > @ledger.total.exact
 
   claim @readings == old @readings and @ledger.total.exact == end
@@ -172,7 +173,7 @@ inline fn Accounts.charge(edit self, span: Span, end: Nanos) {
   @load.advance(end, span.runnable)
 }
 
-pub fn Accounts.take_reading<E>(edit self, on_reading: fn(Snapshot) fails E) {
+pub fn Books.take_reading<E>(edit self, on_reading: fn(Snapshot) fails E) {
   claim @is_settled() and @ledger == old @ledger and @load == old @load
   claim if succeeds { @unread.is_empty() }
   claim every id in 0..@readings.size { has_not_fallen((old @readings)[id], @readings[id]) }

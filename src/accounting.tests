@@ -5,9 +5,9 @@ import ./ranking { Threshold }
 import ./scenario as scenario_file
 import ./summary
 
-// Returns the accounts that a report would show.
-fn run(scenario: Scenario, seed: Int, interval: Length) -> Accounts {
-  summary.of(scenario, seed, interval, Threshold { time: 0 }).accounts
+// Returns the books that a report would show.
+fn run(scenario: Scenario, seed: Int, interval: Length) -> Books {
+  summary.of(scenario, seed, interval, Threshold { time: 0 }).books
 }
 
 test "every account matches the model" {
@@ -47,7 +47,7 @@ test "from one reading to the next, times never fall and always add up" {
   instants = model.timeline(scenario)
   var latest = scenario.tasks.map(_ => Reading { tick: Adjusted.new(), random: Adjusted.new() })
   var position = (0, 0)
-  accounts = run_and_watch(scenario, seed, 1 + seed % 20, snapshot => {
+  books = run_and_watch(scenario, seed, 1 + seed % 20, snapshot => {
     expect (Int(snapshot.time), Int(snapshot.task)) > position
     position = (snapshot.time, snapshot.task)
 
@@ -65,7 +65,7 @@ test "from one reading to the next, times never fall and always add up" {
     latest[snapshot.task] = snapshot.reading
   })
 
-  expect latest == accounts.readings
+  expect latest == books.readings
 }
 
 test "a task that dodges the tick doesn't dodge random samples" {
@@ -138,9 +138,9 @@ test "the load at each reading is what sampling the model every five seconds giv
   }
 
   long = model.stretched(scenario, seconds * nanos.second)
-  accounts = run_and_watch(long, seed, (1 + seed % 23) * nanos.second, snapshot => {
+  books = run_and_watch(long, seed, (1 + seed % 23) * nanos.second, snapshot => {
     expect shows(snapshot.load, by_second[snapshot.time / nanos.second])
   })
 
-  expect shows(accounts.load, averages)
+  expect shows(books.load, averages)
 }

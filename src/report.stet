@@ -1,5 +1,5 @@
 // The report that a person reads.
-import ./accounting { Accounts }
+import ./accounting { Books }
 import ./clocks { Tally }
 import ./ledger { Ledger }
 import ./nanos { Nanos }
@@ -23,7 +23,7 @@ pub fn text(
         == if ranks_irqs {
           summary.usages[..]
         } else {
-          summary.usages[..summary.accounts.ledger.tasks.size]
+          summary.usages[..summary.books.ledger.tasks.size]
         }
   }
 
@@ -32,8 +32,8 @@ pub fn text(
     limit == summary.threshold and judged_by == sampler and summary.usages.has(usage)
   }
 
-  Summary { threshold, accounts, usages, .. } = summary
-  candidates = if ranks_irqs { usages[..] } else { usages[..accounts.ledger.tasks.size] }
+  Summary { threshold, books, usages, .. } = summary
+  candidates = if ranks_irqs { usages[..] } else { usages[..books.ledger.tasks.size] }
   var sections: List<Text> = [
     "Simulated {nanos.text(scenario.duration)} with a tick every {nanos.text(scenario.tick)}. "
       + "Times are in milliseconds.\n",
@@ -44,8 +44,8 @@ pub fn text(
     sections.push(section)
   }
 
-  sections.push(accounts_section(scenario, usages, accounts.ledger))
-  if scenario.tasks.size > 0 { sections.push(modes_section(scenario, accounts)) }
+  sections.push(accounts_section(scenario, usages, books.ledger))
+  if scenario.tasks.size > 0 { sections.push(modes_section(scenario, books)) }
   sections.push(loads_section(summary))
   sections.join("\n")
 }
@@ -140,11 +140,11 @@ fn accounts_section(scenario: Scenario, usages: [Usage], ledger: Ledger) -> Text
   "Processor time by each clock\n" + time_table.format(["account", "exact", "tick", "random"], rows)
 }
 
-fn modes_section(scenario: Scenario, accounts: Accounts) -> Text {
+fn modes_section(scenario: Scenario, books: Books) -> Text {
   var rows = List<List<Cell>>()
   for id, task in scenario.tasks {
-    tally = accounts.ledger.tasks[id]
-    reading = accounts.readings[id]
+    tally = books.ledger.tasks[id]
+    reading = books.readings[id]
     rows.push([
       :label(task.name),
       :label("exact"),
@@ -160,13 +160,13 @@ fn modes_section(scenario: Scenario, accounts: Accounts) -> Text {
     ])
   }
 
-  interval = nanos.text(accounts.interval)
+  interval = nanos.text(books.interval)
   "User and system time, with the sampled shares scaled to the exact total every {interval}\n"
     + time_table.format(["task", "by", "user", "system"], rows)
 }
 
 fn loads_section(summary: Summary) -> Text {
-  "Load averages over 1, 5 and 15 minutes: {summary.accounts.load.figures().join(" ")}\n"
+  "Load averages over 1, 5 and 15 minutes: {summary.books.load.figures().join(" ")}\n"
     + "Exact load averages over 1, 5 and 15 minutes: {summary.exact_load.figures().join(" ")}\n"
 }
 

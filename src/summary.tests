@@ -16,7 +16,7 @@ test "measuring the spreads changes no other figure" {
   scenario = model.small_scenario(seed)
   plain = of(scenario, seed, 1 + seed % 20, in_time)
   measured = of(scenario, seed, 1 + seed % 20, in_spreads)
-  expect measured.accounts == plain.accounts and measured.exact_load == plain.exact_load
+  expect measured.books == plain.books and measured.exact_load == plain.exact_load
   expect measured.usages.map(usage => Usage { ..usage, spread: none }) == plain.usages
 }
 
@@ -69,7 +69,7 @@ test "nothing overflows when every time is near the limit" {
   ]
 
   summary = of(scenario_file.parse(lines.join("\n")), 1, nanos.longest - 1, in_spreads)
-  expect summary.accounts.now() == nanos.longest
+  expect summary.books.now() == nanos.longest
   for usage in summary.usages {
     expect usage.spread is some(spread) and spread <= nanos.longest / 2
   }
