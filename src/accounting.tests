@@ -1,13 +1,13 @@
 import ./clocks { Tally }
 import ./model
 import ./nanos
-import ./ranking { Threshold }
+import ./ranking { Rule, Threshold }
 import ./scenario as scenario_file
 import ./summary
 
 // Returns the books that a report would show.
 fn run(scenario: Scenario, seed: Int, interval: Length) -> Books {
-  summary.of(scenario, seed, interval, Threshold { time: 0 }).books
+  summary.of(scenario, seed, interval, Rule { threshold: Threshold { time: 0 } }).books
 }
 
 test "every account matches the model" {

@@ -4,10 +4,11 @@
 import cli
 import io
 import system
+import ./account { Sampler }
 import ./accounting
 import ./history
 import ./nanos { Interval }
-import ./ranking { Sampler, Threshold }
+import ./ranking { Rule, Threshold }
 import ./report
 import ./scenario { Mistake, Scenario }
 import ./summary
@@ -66,8 +67,13 @@ fn print_accounts(scenario: Scenario, options: Options) {
         print(history.line(scenario, shown))
       })
     } else {
-      figures = summary.of(scenario, options.seed, interval, options.threshold)
-      print(report.text(scenario, figures, options.rank_by, options.rank_irqs))
+      rule = Rule {
+        threshold: options.threshold,
+        sampler: options.rank_by,
+        ranks_irqs: options.rank_irqs,
+      }
+
+      print(report.text(scenario, summary.of(scenario, options.seed, interval, rule)))
     }
   })
 }

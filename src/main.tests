@@ -212,8 +212,12 @@ test "every option reaches the report" with scenarios {
         Threshold { share: 1000 * seed, time: 1, spreads: 5000 },
       ][seed / 6 % 3]
       ranks_irqs = seed % 5 < 2
-      expected =
-        report.text(input, summary.of(input, seed, interval, threshold), sampler, ranks_irqs)
+      expected = report.text(input, summary.of(input, seed, interval, Rule {
+        threshold,
+        sampler,
+        ranks_irqs,
+      }))
+
       arguments = "--seed {seed} --interval {interval}ns --rank-by {sampler.name} -t {threshold}"
         + if ranks_irqs { " --rank-irqs" } else { "" }
       expect run_command(arguments, input: model.file_of(input))

@@ -1,8 +1,10 @@
 // Finds the tasks and handlers that sampling overcharged, and those that escaped it.
+import ./account { Account, Sampler }
 import ./clocks { Charge, Tally }
 import ./nanos { Nanos }
 
-pub type Sampler = tick | random
+// Whose errors are ranked, by which clock, and how large they have to be.
+pub data Rule { threshold: Threshold, sampler: Sampler = :tick, ranks_irqs: Bool = false }
 
 // An error is flagged if it's over every one of these limits.
 pub data Threshold {
@@ -55,102 +57,98 @@ pub Threshold is FromText {
   }
 }
 
-// A task's or a handler's total by each clock, and its spread if the run measured that.
-pub data Usage { tally: Tally, spread: Nanos? = none }
+// The positions of the flagged accounts. Each list has the largest error first, and ties in the
+// order given.
+pub data Ranking { overcharged: List<Size>, escaped: List<Size> }
 
-fn Usage.sampled(self, sampler: Sampler) -> Charge {
-  if sampler is :tick { @tally.tick } else { @tally.random }
-}
+pub fn rank(accounts: [Account], rule: Rule) -> Ranking {
+  proved require every account in accounts { rule.threshold.can_judge(account) }
 
-pub fn Usage.error(self, sampler: Sampler) -> Int { @sampled(sampler) - @tally.exact }
-
-// `account` is a position in the usages that were ranked.
-pub data Finding { account: Size, exact: Nanos, sampled: Charge }
-
-pub fn Finding.error(self) -> Int { @sampled - @exact }
-
-// The flagged accounts. Each list has the largest error first, and ties in the order given.
-pub data Ranking { overcharged: List<Finding>, escaped: List<Finding> }
-
-pub fn rank(usages: [Usage], sampler: Sampler, threshold: Threshold) -> Ranking {
-  proved require every usage in usages { threshold.can_judge(usage) }
-
-  claim every found in result.overcharged + result.escaped {
-    is_true_of(found, usages, sampler) and is_over(usages[found.account], sampler, threshold)
+  claim every id in result.overcharged + result.escaped {
+    id < accounts.size and is_flagged(accounts[id], rule)
   }
 
   // Nobody whose error is over the threshold is left out.
-  claim every account, usage in usages {
-    found = Finding { account, exact: usage.tally.exact, sampled: charged(usage.tally, sampler) }
-    not is_over(usage, sampler, threshold)
-      or result.overcharged.has(found)
-      or result.escaped.has(found)
+  claim every id, account in accounts {
+    not is_flagged(account, rule) or result.overcharged.has(id) or result.escaped.has(id)
   }
 
-  claim is_in_rank_order(result.overcharged) and is_in_rank_order(result.escaped)
+  claim is_in_rank_order(result.overcharged, accounts, rule.sampler)
+  claim is_in_rank_order(result.escaped, accounts, rule.sampler)
 
   // Nobody is listed twice, whether in one list or in both.
-  claim is_each_account_once(result.overcharged + result.escaped)
+  claim is_each_once(result.overcharged + result.escaped)
 
   // Whatever the threshold, an account that was charged correctly isn't accused.
-  claim every found in result.overcharged { found.sampled > found.exact }
-  claim every found in result.escaped { found.sampled < found.exact }
+  claim every id in result.overcharged {
+    charged(accounts[id].tally, rule.sampler) > accounts[id].tally.exact
+  }
 
-  findings = List.filled_by(usages.size, account => {
-    usage = usages[account]
-    Finding { account, exact: usage.tally.exact, sampled: usage.sampled(sampler) }
+  claim every id in result.escaped {
+    charged(accounts[id].tally, rule.sampler) < accounts[id].tally.exact
+  }
+
+  flags = accounts.map(account => {
+    (account.kind is :task or rule.ranks_irqs)
+      and rule.threshold.judge(account, rule.sampler) is :over
   })
 
-  verdicts = usages.map(usage => threshold.judge(usage, sampler))
-  flagged = findings.filter(found => verdicts[found.account] is :over)
+  errors = accounts.map(account => account.error(rule.sampler))
+  flagged = List.filled_by(accounts.size, id => Size(id)).filter(id => flags[id])
   Ranking {
-    overcharged: flagged.filter(found => found.error() > 0).sorted_by(found => -found.error()),
-    escaped: flagged.filter(found => found.error() < 0).sorted_by(found => found.error()),
+    overcharged: flagged.filter(id => errors[id] > 0).sorted_by(id => -errors[id]),
+    escaped: flagged.filter(id => errors[id] < 0).sorted_by(id => errors[id]),
   }
 }
 
 pub type Verdict = over | unsure | within
 
 // An error can't be compared with a spread that wasn't measured.
-pub spec fn Threshold.can_judge(self, usage: Usage) -> Bool {
-  @spreads is none or usage.spread is not none
+pub spec fn Threshold.can_judge(self, account: Account) -> Bool {
+  @spreads is none or account.spread is not none
 }
 
-pub fn Threshold.judge(self, usage: Usage, sampler: Sampler) -> Verdict {
-  proved require @can_judge(usage)
+pub fn Threshold.judge(self, account: Account, sampler: Sampler) -> Verdict {
+  proved require @can_judge(account)
 
-  claim (result is :over) == is_over(usage, sampler, self)
+  claim (result is :over) == is_over(account, sampler, self)
   claim (result is :unsure)
     == ((@share is not none or @time is not none)
-      and is_over_share_and_time(usage, sampler, self)
-      and not is_over_spreads(usage, sampler, self))
+      and is_over_share_and_time(account, sampler, self)
+      and not is_over_spreads(account, sampler, self))
 
-  error = i128(usage.error(sampler).abs())
-  if @share is some(share) and error * (100 * one_percent) <= i128(usage.tally.exact) * share {
+  error = i128(account.error(sampler).abs())
+  if @share is some(share) and error * (100 * one_percent) <= i128(account.tally.exact) * share {
     return :within
   }
 
   if @time is some(time) and error <= time { return :within }
   spreads = @spreads else return :over
-  if usage.spread is some(spread) and error * one_spread > i128(spread) * spreads { return :over }
+  if account.spread is some(spread) and error * one_spread > i128(spread) * spreads { return :over }
   if @share is none and @time is none { :within } else { :unsure }
 }
 
-spec fn is_over(usage: Usage, sampler: Sampler, threshold: Threshold) -> Bool {
-  is_over_share_and_time(usage, sampler, threshold) and is_over_spreads(usage, sampler, threshold)
+spec fn is_flagged(account: Account, rule: Rule) -> Bool {
+  if account.kind is :irq and not rule.ranks_irqs { return false }
+  is_over(account, rule.sampler, rule.threshold)
+}
+
+spec fn is_over(account: Account, sampler: Sampler, threshold: Threshold) -> Bool {
+  is_over_share_and_time(account, sampler, threshold)
+    and is_over_spreads(account, sampler, threshold)
 }
 
 // Here and below, a limit that the threshold doesn't have holds nobody back.
-spec fn is_over_share_and_time(usage: Usage, sampler: Sampler, threshold: Threshold) -> Bool {
-  error = error_size(usage.tally, sampler)
+spec fn is_over_share_and_time(account: Account, sampler: Sampler, threshold: Threshold) -> Bool {
+  error = error_size(account.tally, sampler)
   if threshold.time is some(time) and error <= time { return false }
   share = threshold.share else return true
-  error * 1_000_000 > usage.tally.exact * share
+  error * 1_000_000 > account.tally.exact * share
 }
 
-spec fn is_over_spreads(usage: Usage, sampler: Sampler, threshold: Threshold) -> Bool {
+spec fn is_over_spreads(account: Account, sampler: Sampler, threshold: Threshold) -> Bool {
   spreads = threshold.spreads else return true
-  usage.spread is some(spread) and error_size(usage.tally, sampler) * 10_000 > spread * spreads
+  account.spread is some(spread) and error_size(account.tally, sampler) * 10_000 > spread * spreads
 }
 
 spec fn error_size(tally: Tally, sampler: Sampler) -> Int {
@@ -158,21 +156,21 @@ spec fn error_size(tally: Tally, sampler: Sampler) -> Int {
 }
 
 // The largest error comes first, and ties are in the order given.
-spec fn is_in_rank_order(findings: [Finding]) -> Bool {
-  every later in 0..findings.size {
-    every earlier in 0..later { outranks(findings[earlier], findings[later]) }
+spec fn is_in_rank_order(ids: [Size], accounts: [Account], sampler: Sampler) -> Bool {
+  every later in 0..ids.size {
+    every earlier in 0..later { outranks(ids[earlier], ids[later], accounts, sampler) }
   }
 }
 
-spec fn outranks(a: Finding, b: Finding) -> Bool {
-  a_error = (a.sampled - a.exact).abs()
-  b_error = (b.sampled - b.exact).abs()
-  a_error > b_error or (a_error == b_error and a.account < b.account)
+spec fn outranks(a: Size, b: Size, accounts: [Account], sampler: Sampler) -> Bool {
+  a_error = error_size(accounts[a].tally, sampler)
+  b_error = error_size(accounts[b].tally, sampler)
+  a_error > b_error or (a_error == b_error and a < b)
 }
 
-spec fn is_each_account_once(findings: [Finding]) -> Bool {
-  every later in 0..findings.size {
-    every earlier in 0..later { findings[earlier].account != findings[later].account }
+spec fn is_each_once(ids: [Size]) -> Bool {
+  every later in 0..ids.size {
+    every earlier in 0..later { ids[earlier] != ids[later] }
   }
 }
 
@@ -181,10 +179,4 @@ spec fn charged(tally: Tally, sampler: Sampler) -> Charge {
     :tick => tally.tick
     :random => tally.random
   }
-}
-
-spec fn is_true_of(finding: Finding, usages: [Usage], sampler: Sampler) -> Bool {
-  finding.account < usages.size
-    and finding.exact == usages[finding.account].tally.exact
-    and finding.sampled == charged(usages[finding.account].tally, sampler)
 }

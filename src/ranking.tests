@@ -1,13 +1,17 @@
+fn task(tally: Tally, spread: Nanos? = none) -> Account {
+  Account { kind: :task, name: "a", tally, spread }
+}
+
 // Returns the overcharged tasks and those that escaped, given each one's exact and sampled time.
 fn flagged(
   times: [(Nanos, Charge)],
   threshold: Str,
   spread: Nanos = 10,
 ) -> (List<Size>, List<Size>) {
-  usages =
-    times.map(((exact, tick)) => Usage { tally: Tally { exact, tick, random: exact }, spread })
-  ranking = rank(usages, :tick, Threshold.read(threshold) else panic("that's a threshold"))
-  (ranking.overcharged.map(found => found.account), ranking.escaped.map(found => found.account))
+  accounts = times.map(((exact, tick)) => task(Tally { exact, tick, random: exact }, spread))
+  ranking =
+    rank(accounts, Rule { threshold: Threshold.read(threshold) else panic("that's a threshold") })
+  (ranking.overcharged, ranking.escaped)
 }
 
 test "an error that equals the threshold isn't flagged" {
@@ -33,9 +37,9 @@ test "an error is unsure if only the limit in spreads holds it back" {
     ("2%,25ns,3sd", Verdict.within),
   )
 
-  usage = Usage { tally: Tally { exact: 1000, tick: each(975, 1025), random: 1000 }, spread: 10 }
+  account = task(Tally { exact: 1000, tick: each(975, 1025), random: 1000 }, spread: 10)
   threshold = Threshold.read(limits) else panic("that's a threshold")
-  expect threshold.judge(usage, :tick) == verdict and threshold.judge(usage, :random) == :within
+  expect threshold.judge(account, :tick) == verdict and threshold.judge(account, :random) == :within
 }
 
 test "the largest error comes first, and ties keep their order" {
@@ -61,10 +65,18 @@ test "the largest limits don't overflow" {
 }
 
 test "the random samples can be judged instead" {
-  ranking =
-    rank([Usage { tally: Tally { exact: 9, tick: 0, random: 10 } }], :random, Threshold { time: 0 })
-  expect ranking
-    == Ranking { overcharged: [Finding { account: 0, exact: 9, sampled: 10 }], escaped: [] }
+  account = task(Tally { exact: 9, tick: 0, random: 10 })
+  expect account.sampled(:random) == 10 and account.error(:random) == 1
+  expect rank([account], Rule { threshold: Threshold { time: 0 }, sampler: :random })
+    == Ranking { overcharged: [0], escaped: [] }
+}
+
+test "a handler is ranked only on request" {
+  tally = Tally { exact: 9, tick: 0, random: 10 }
+  accounts = [Account { kind: :irq, name: "b", tally }, task(tally)]
+  threshold = Threshold { time: 0 }
+  expect rank(accounts, Rule { threshold }).escaped == [1]
+  expect rank(accounts, Rule { threshold, ranks_irqs: true }).escaped == [0, 1]
 }
 
 test "a threshold reads back" (threshold: Threshold) {

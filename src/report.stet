@@ -1,119 +1,78 @@
 // The report that a person reads.
+import ./account { Account, Sampler }
 import ./accounting { Books }
 import ./clocks { Tally }
-import ./ledger { Ledger }
 import ./nanos { Nanos }
-import ./ranking { Finding, Sampler, Threshold, Usage }
+import ./ranking { Rule, Threshold }
 import ./scenario { Scenario }
 import ./summary { Summary }
 import ./time_table { Cell }
 
-pub fn text(
-  scenario: Scenario,
-  summary: Summary,
-  sampler: Sampler,
-  ranks_irqs: Bool = false,
-) -> Text uses nothing {
-  // What's ranked is the tasks and any handlers after them, by the rule that was asked for.
+pub fn text(scenario: Scenario, summary: Summary) -> Text uses nothing {
+  // The summary's accounts are ranked, by the rule that was asked for.
   claim ranking.rank called
-  claim before ranking.rank(ranked, ranked_by, limit) {
-    ranked_by == sampler
-      and limit == summary.threshold
-      and ranked
-        == if ranks_irqs {
-          summary.usages[..]
-        } else {
-          summary.usages[..summary.books.ledger.tasks.size]
-        }
-  }
+  claim before ranking.rank(ranked, rule) { ranked == summary.accounts and rule == summary.rule }
 
   // The verdicts go by the same rule as the ranking, and the same figures.
-  claim before Threshold.judge(limit, usage, judged_by) {
-    limit == summary.threshold and judged_by == sampler and summary.usages.has(usage)
+  claim before Threshold.judge(limit, account, judged_by) {
+    limit == summary.rule.threshold
+      and judged_by == summary.rule.sampler
+      and summary.accounts.has(account)
   }
 
-  Summary { threshold, books, usages, .. } = summary
-  candidates = if ranks_irqs { usages[..] } else { usages[..books.ledger.tasks.size] }
   var sections: List<Text> = [
     "Simulated {nanos.text(scenario.duration)} with a tick every {nanos.text(scenario.tick)}. "
       + "Times are in milliseconds.\n",
-    ranking_section(scenario, candidates, sampler, threshold),
+    ranking_section(summary),
   ]
 
-  if chance_section(scenario, usages, sampler, threshold) is some(section) {
-    sections.push(section)
-  }
-
-  sections.push(accounts_section(scenario, usages, books.ledger))
-  if scenario.tasks.size > 0 { sections.push(modes_section(scenario, books)) }
+  if chance_section(summary) is some(section) { sections.push(section) }
+  sections.push(accounts_section(summary))
+  if scenario.tasks.size > 0 { sections.push(modes_section(scenario, summary.books)) }
   sections.push(loads_section(summary))
   sections.join("\n")
 }
 
-// `id` counts the tasks, and then the handlers.
-fn account_name(scenario: Scenario, id: Size) -> Text {
-  if scenario.tasks.get(id) is some(task) { return "task {task.name}" }
-  "irq {scenario.interrupts[id - scenario.tasks.size].name}"
-}
-
-fn ranking_section(
-  scenario: Scenario,
-  usages: [Usage],
-  sampler: Sampler,
-  threshold: Threshold,
-) -> Text {
-  proved require every usage in usages { threshold.can_judge(usage) }
-
-  flagged = ranking.rank(usages, sampler, threshold)
-  rule = "{sampler.name} sampling by more than {threshold.limits().join(" and ")}"
-  findings_table("Overcharged under {rule}", flagged.overcharged, scenario)
+fn ranking_section(summary: Summary) -> Text {
+  Rule { threshold, sampler, .. } = summary.rule
+  flagged = ranking.rank(summary.accounts, summary.rule)
+  how = "{sampler.name} sampling by more than {threshold.limits().join(" and ")}"
+  ranking_table("Overcharged under {how}", flagged.overcharged, summary.accounts, sampler)
     + "\n"
-    + findings_table("Escaped {rule}", flagged.escaped, scenario)
+    + ranking_table("Escaped {how}", flagged.escaped, summary.accounts, sampler)
 }
 
-fn findings_table(title: Str, findings: [Finding], scenario: Scenario) -> Text {
-  if findings.is_empty() { return "{title}: nobody\n" }
+fn ranking_table(title: Str, ranked: [Size], accounts: [Account], sampler: Sampler) -> Text {
+  if ranked.is_empty() { return "{title}: nobody\n" }
 
   var rows = List<List<Cell>>()
-  for index, found in findings {
-    name = scenario.tasks.get(found.account)?.name else account_name(scenario, found.account)
+  for index, id in ranked {
+    account = accounts[id]
     rows.push([
       :figure("{index + 1}"),
-      :label(name),
-      :time(found.exact),
-      :time(found.sampled),
-      :difference(found.error()),
-      :figure(percent_error(found)),
+      // The column is headed "task", so only a handler needs its kind.
+      :label(if account.kind is :task { account.name } else { account.full_name() }),
+      :time(account.tally.exact),
+      :time(account.sampled(sampler)),
+      :difference(account.error(sampler)),
+      :figure(in_percent(account.error(sampler), account.tally.exact)),
     ])
   }
 
   "{title}\n" + time_table.format(["rank", "task", "exact", "sampled", "error", "of exact"], rows)
 }
 
-fn percent_error(found: Finding) -> Text {
-  tenths = (i128(found.error().abs()) * 1000).div_round(found.exact, :half_up)
-    else panic("an account that never ran is never sampled, and so has no error")
-  "{time_table.sign(found.error())}{tenths / 10}.{tenths % 10}%"
-}
-
 // Has a row for each account with a spread, and is left out if there are none.
-fn chance_section(
-  scenario: Scenario,
-  usages: [Usage],
-  sampler: Sampler,
-  threshold: Threshold,
-) -> Text? {
-  proved require every usage in usages { threshold.can_judge(usage) }
-
+fn chance_section(summary: Summary) -> Text? {
   var rows = List<List<Cell>>()
-  for id, usage in usages {
-    spread = usage.spread else continue
+  for account in summary.accounts {
+    spread = account.spread else continue
     rows.push([
-      :label(account_name(scenario, id)),
-      :label(threshold.judge(usage, sampler).name),
+      :label(account.full_name()),
+      :label(summary.rule.threshold.judge(account, summary.rule.sampler).name),
       :time(spread),
-      :figure(in_spreads(usage.error(:tick), spread)),
-      :figure(in_spreads(usage.error(:random), spread)),
+      :figure(in_spreads(account.error(:tick), spread)),
+      :figure(in_spreads(account.error(:random), spread)),
     ])
   }
 
@@ -122,21 +81,24 @@ fn chance_section(
     + time_table.format(["account", "verdict", "spread", "tick", "random"], rows)
 }
 
-fn in_spreads(error: Int, spread: Nanos) -> Text {
-  if error == 0 { return "0.0sd" }
-  tenths = (i128(error.abs()) * 10).div_round(spread, :half_up)
-    else panic("an account with no spread fills each period that it's in, and so has no error")
-  "{time_table.sign(error)}{tenths / 10}.{tenths % 10}sd"
+fn in_percent(error: Int, exact: Nanos) -> Text { signed_ratio(error, exact, 100, "%") }
+fn in_spreads(error: Int, spread: Nanos) -> Text { signed_ratio(error, spread, 1, "sd") }
+
+// Writes error / base * scale to one decimal, with halves rounded away from zero. Only an error of
+// zero has no sign.
+fn signed_ratio(error: Int, base: Nanos, scale: Int, suffix: Str) -> Text {
+  if error == 0 { return "0.0{suffix}" }
+
+  // One that never ran is never sampled, and one with no spread fills each period that it's in.
+  tenths = (i128(error.abs()) * scale * 10).div_round(base, :half_up)
+    else panic("an account with no time or no spread has no error")
+  "{time_table.sign(error)}{tenths / 10}.{tenths % 10}{suffix}"
 }
 
-fn accounts_section(scenario: Scenario, usages: [Usage], ledger: Ledger) -> Text {
-  var rows = List<List<Cell>>()
-  for id, usage in usages {
-    rows.push(tally_row(account_name(scenario, id), usage.tally))
-  }
-
-  rows.push(tally_row("idle", ledger.idle))
-  rows.push(tally_row("total", ledger.total))
+fn accounts_section(summary: Summary) -> Text {
+  var rows = summary.accounts.map(account => tally_row(account.full_name(), account.tally))
+  rows.push(tally_row("idle", summary.books.ledger.idle))
+  rows.push(tally_row("total", summary.books.ledger.total))
   "Processor time by each clock\n" + time_table.format(["account", "exact", "tick", "random"], rows)
 }
 

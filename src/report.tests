@@ -3,6 +3,8 @@ import ./model
 import ./scenario as scenario_file
 import ./summary
 
+const any_error = Rule { threshold: Threshold { time: 0 } }
+
 // Returns the rows of the table with this title, with one space between cells.
 fn rows_under(report: Str, title: Str) -> List<Text> {
   section = report.split_text("\n\n").first_where(part => part.starts_with(title))
@@ -53,7 +55,7 @@ test "the rankings have the model's tasks and handlers, in its order" {
   limits = each("{percent}%", "{percent}% and 2ns and 0.5sd")
   threshold = Threshold.read(limits.replace(" and ", ",")) else panic("that's a threshold")
   ranks_irqs = each(false, true)
-  report = text(scenario, summary.of(scenario, seed, 7, threshold), sampler, ranks_irqs)
+  report = text(scenario, summary.of(scenario, seed, 7, Rule { threshold, sampler, ranks_irqs }))
   expected = model_accounts(scenario, seed)
 
   for (title, direction, sign) in [("Overcharged under", 1, "+"), ("Escaped", -1, "-")] {
@@ -102,7 +104,7 @@ test "errors against chance are the model's" {
   }
 
   threshold = Threshold.read(limits) else panic("that's a threshold")
-  report = text(scenario, summary.of(scenario, seed, 7, threshold), sampler)
+  report = text(scenario, summary.of(scenario, seed, 7, Rule { threshold, sampler }))
   if expected.is_empty() {
     expect not report.contains("Errors against chance")
   } else {
@@ -139,7 +141,7 @@ test "every account is shown under its own name" {
 
   tallies.push(("total", total))
 
-  report = text(scenario, summary.of(scenario, seed, 7, Threshold { time: 0 }), :tick)
+  report = text(scenario, summary.of(scenario, seed, 7, any_error))
   expect rows_under(report, "Processor time by each clock")
     == tallies.map(((name, tally)) => "{name} {tally.exact} {tally.tick} {tally.random}")
 }
@@ -156,7 +158,7 @@ test "user and system times are shown as the model last read them" {
     expected.push("random {reading.random.0} {reading.random.1}")
   }
 
-  report = text(scenario, summary.of(scenario, seed, 7, Threshold { time: 0 }), :tick)
+  report = text(scenario, summary.of(scenario, seed, 7, any_error))
   if scenario.tasks.is_empty() {
     expect not report.contains("User and system time")
   } else {
@@ -172,7 +174,7 @@ test "every report ends with the model's exact loads" {
   tenths = [1, 7, 10, 50, 123][seed % 5]
   long = model.stretched(scenario, tenths * 100 * nanos.millisecond)
   interval = (1 + seed % 23) * 700 * nanos.millisecond
-  report = text(long, summary.of(long, seed, interval, Threshold { time: 0 }), :tick)
+  report = text(long, summary.of(long, seed, interval, any_error))
 
   last_line = report.lines().last() else panic("a report has lines")
   (title, some(figures)) = last_line.cut(':') else panic("a line of loads has a colon")

@@ -1,14 +1,16 @@
 import ./model
 import ./nanos
+import ./ranking { Threshold }
 import ./scenario as scenario_file
 
-const in_time = Threshold { time: 0 }
-const in_spreads = Threshold { spreads: 0 }
+const in_time = Rule { threshold: Threshold { time: 0 } }
+const in_spreads = Rule { threshold: Threshold { spreads: 0 } }
 
 test "spreads are measured only for a threshold that has a limit in them" {
   scenario = scenario_file.parse("duration 1ms\ntask a user 1ms\nirq b every 1ms cost 500us")
-  expect of(scenario, 1, 7, in_time).usages.map(usage => usage.spread) == [none, none]
-  expect of(scenario, 1, 7, in_spreads).usages.map(usage => usage.spread) == [500_000, 500_000]
+  expect of(scenario, 1, 7, in_time).accounts.map(account => account.spread) == [none, none]
+  expect of(scenario, 1, 7, in_spreads).accounts.map(account => account.spread)
+    == [500_000, 500_000]
 }
 
 test "measuring the spreads changes no other figure" {
@@ -17,21 +19,21 @@ test "measuring the spreads changes no other figure" {
   plain = of(scenario, seed, 1 + seed % 20, in_time)
   measured = of(scenario, seed, 1 + seed % 20, in_spreads)
   expect measured.books == plain.books and measured.exact_load == plain.exact_load
-  expect measured.usages.map(usage => Usage { ..usage, spread: none }) == plain.usages
+  expect measured.accounts.map(account => Account { ..account, spread: none }) == plain.accounts
 }
 
 test "every spread matches the model, whatever the seed and the interval" {
   scenario = model.small_scenario(each(0..300))
   instants = model.timeline(scenario)
   (seed, interval) = each((1, 1), (2, 7), (3, 1000))
-  usages = of(scenario, seed, interval, in_spreads).usages
+  accounts = of(scenario, seed, interval, in_spreads).accounts
 
   for id in 0..scenario.tasks.size {
-    expect usages[id].spread == model.spread(instants, [:user(id), :system(id)], scenario.tick)
+    expect accounts[id].spread == model.spread(instants, [:user(id), :system(id)], scenario.tick)
   }
 
   for id in 0..scenario.interrupts.size {
-    expect usages[scenario.tasks.size + id].spread
+    expect accounts[scenario.tasks.size + id].spread
       == model.spread(instants, [:handler(id)], scenario.tick)
   }
 }
@@ -40,9 +42,10 @@ test "a spread is the standard deviation of the random total over many seeds" {
   scenario =
     scenario_file.parse("duration 20500us\ntask a every 1300us user 300us sleep 100us kernel 400us")
 
-  totals = List.filled_by(2000, seed => of(scenario, seed, nanos.second, in_time).usages[0].tally)
+  totals = List.filled_by(2000, seed => of(scenario, seed, nanos.second, in_time).accounts[0].tally)
   squares = totals.sum(total => (total.random - total.exact).pow(2))
-  spread = of(scenario, 1, nanos.second, in_spreads).usages[0].spread else panic("it was asked for")
+  spread =
+    of(scenario, 1, nanos.second, in_spreads).accounts[0].spread else panic("it was asked for")
 
   // From 2,000 seeds, the estimate's own standard deviation is about 1.6%.
   expect ((squares / totals.size).isqrt() - spread).abs() < spread / 20
@@ -68,9 +71,10 @@ test "nothing overflows when every time is near the limit" {
     "irq c every {time} from {start} cost {each("1ns", "36500d")}",
   ]
 
-  summary = of(scenario_file.parse(lines.join("\n")), 1, nanos.longest - 1, in_spreads)
+  scenario = scenario_file.parse(lines.join("\n"))
+  summary = of(scenario, 1, nanos.longest - 1, in_spreads)
   expect summary.books.now() == nanos.longest
-  for usage in summary.usages {
-    expect usage.spread is some(spread) and spread <= nanos.longest / 2
+  for account in summary.accounts {
+    expect account.spread is some(spread) and spread <= nanos.longest / 2
   }
 }
