@@ -17,9 +17,7 @@ pub fn Timers.pop_due(edit self, now: Int) -> Size? {
   @heap.pop(is_earlier)?.id
 }
 
-fn is_earlier(a: Timer, b: Timer) -> Bool {
-  (a.time < b.time) | ((a.time == b.time) & (a.id < b.id))
-}
+fn is_earlier(a: Timer, b: Timer) -> Bool { a.time < b.time or (a.time == b.time and a.id < b.id) }
 
 test "timers fire when they're due, with ties in order of id" {
   var timers = Timers.new()
