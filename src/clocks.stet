@@ -3,6 +3,8 @@
 import random
 import ./nanos { Length, Nanos }
 
+part proofs/clocks
+
 // A sampled time can be up to a tick more than the run's length.
 pub type Charge = Int where 0 <= it <= 2 * nanos.longest
 
@@ -54,21 +56,6 @@ pub fn Clocks.read(edit self, now: Nanos) -> Tally {
 
   sampled_early = if @random_sample < now { @tick } else { 0 }
   Tally { exact: now, tick: @period_start, random: @period_start + sampled_early }
-}
-
-// No clock runs backward, and none charges anything while time stands still. This is only here to
-// be proved, since a claim can't call `read` itself.
-pub fn never_run_backward(start: Clocks, earlier: Nanos, later: Nanos) -> Bool {
-  require earlier <= later
-  claim result
-
-  var clocks = copy start
-  first = clocks.read(earlier)
-  second = clocks.read(later)
-  first.exact <= second.exact
-    and first.tick <= second.tick
-    and first.random <= second.random
-    and (earlier < later or first == second)
 }
 
 // Each period has a generator of its own, so any number of periods can be skipped at no cost.
