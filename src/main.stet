@@ -7,7 +7,7 @@ import system
 import ./account { Sampler }
 import ./accounting
 import ./history
-import ./nanos { Interval }
+import ./nanos { LengthOption }
 import ./ranking { Rule, Threshold }
 import ./report
 import ./scenario { Mistake, Scenario }
@@ -34,11 +34,11 @@ data Options {
   // chooses the random samples
   seed: Int = 1,
   // how often user and system times are read
-  interval: Interval = Interval { length: nanos.second },
+  interval: LengthOption = LengthOption { length: nanos.second },
   // print every reading in place of the report
   history: Bool,
   // give the history's times in whole units, such as 10ms to match /proc (1ns by default)
-  unit: Interval?,
+  unit: LengthOption?,
 } where history or unit is none, "--unit needs --history"
 
 Options is cli.Cli {

@@ -257,8 +257,10 @@ test "splits that the interval decides stand under different headings" with scen
   })
 }
 
-test "a report can be made again from the interval that it names" (seed: Int, interval: Interval)
-    with scenarios {
+test "a report can be made again from the interval that it names" (
+  seed: Int,
+  interval: LengthOption,
+) with scenarios {
   input = model.file_of(model.small_scenario(seed)) + "task last user 2ns kernel 1ns\n"
   with_tool(() => {
     saved = run_command("--seed {seed} --interval {interval.length}ns", input: input)

@@ -35,18 +35,18 @@ pub fn parse(text: Str) -> Nanos? {
   none
 }
 
-// A length of time on the command line.
-pub data Interval { length: Length }
+// The value of an option that takes a length of time, such as --interval or --unit.
+pub data LengthOption { length: Length }
 
-Interval is Shown {
+LengthOption is Shown {
   fn text(self) -> Text { text(@length) }
 }
 
-pub Interval is FromText {
+pub LengthOption is FromText {
   misfit =
     "must be a length of time, such as 250us or 1.5s, in whole nanoseconds, from 1ns to 36500d"
 
-  fn read(word: Str) -> Interval? { Interval { length: try Length.of(try parse(word)) } }
+  fn read(word: Str) -> LengthOption? { LengthOption { length: try Length.of(try parse(word)) } }
 }
 
 // Returns a decimal number times `scale`, or none unless that's a whole number that fits in an Int.
