@@ -2,11 +2,14 @@
 // cputime_adjust.
 must not panic
 
-import ./nanos { Nanos }
+import ./nanos { Count, Nanos }
 
-// The user and system times that a task was last reported to have.
+// The user and system times that a task was last reported to have, in nanoseconds.
 pub type Adjusted { pub readonly user: Nanos, pub readonly system: Nanos }
   claim @user + @system <= nanos.longest
+
+// A user and a system time, in any one unit.
+pub data Split { user: Count, system: Count }
 
 // What sampling has charged a task. It can be more than the task ran for, or less.
 pub data Sampled { user: u64, system: u64 }
@@ -14,6 +17,8 @@ pub data Sampled { user: u64, system: u64 }
 pub fn Adjusted.new() -> Adjusted { Adjusted { user: 0, system: 0 } }
 
 pub fn Adjusted.total(self) -> Nanos { @user + @system }
+
+pub fn Adjusted.split(self) -> Split { Split { user: @user, system: @system } }
 
 // Takes a new reading, given all that the task has been charged and has run so far.
 pub fn Adjusted.update(edit self, sampled: Sampled, exact: Nanos) {
@@ -27,17 +32,18 @@ pub fn Adjusted.update(edit self, sampled: Sampled, exact: Nanos) {
     (@system - system_share(sampled, exact)).abs() <= (other - system_share(sampled, exact)).abs()
   }
 
-  @grow_to(exact, system_share(sampled, exact))
+  Split { user, system } = @split().grown_to(exact, system_share(sampled, exact))
+  self = Adjusted { user, system }
 }
 
 // Splits a new total, with as near to `wanted_system` as it can. The wanted split can shift so far
 // that one share would shrink. That share then stands still, and the other gets all of the new
 // time.
-pub fn Adjusted.grow_to(edit self, total: Nanos, wanted_system: Nanos) {
+pub fn Split.grown_to(self, total: Count, wanted_system: Count) -> Split {
   require total >= @user + @system
 
   system = wanted_system.clamp(@system, total - @user)
-  self = Adjusted { user: total - system, system }
+  Split { user: total - system, system }
 }
 
 // Returns the part of `exact` that the samples say was spent in the kernel, rounded down. A task

@@ -6,7 +6,7 @@ import io
 import system
 import ./account { Sampler }
 import ./accounting
-import ./history
+import ./history { Row }
 import ./nanos { LengthOption }
 import ./ranking { Rule, Threshold }
 import ./report
@@ -63,8 +63,13 @@ fn print_accounts(scenario: Scenario, options: Options) {
       var meters = options.unit.map(unit => Meters.new(scenario.tasks.size, unit.length))
       print(history.heading)
       _ = accounting.run_and_watch(scenario, options.seed, interval, snapshot => {
-        shown = if edit meters is some(in_units) { in_units.convert(snapshot) } else { snapshot }
-        print(history.line(scenario, shown))
+        row = if edit meters is some(in_units) {
+          in_units.convert(snapshot)
+        } else {
+          Row.in_nanoseconds(snapshot)
+        }
+
+        print(history.line(scenario, row))
       })
     } else {
       rule = Rule {

@@ -11,6 +11,9 @@ pub const longest = 36_500 * day
 pub type Nanos = Int where 0 <= it <= longest
 pub type Length = Int where 1 <= it <= longest
 
+// A time as a whole number of some unit, which may be longer than a nanosecond.
+pub type Count = Int where 0 <= it <= longest
+
 // For messages about text that `parse` refuses.
 pub const expected_form = "a time such as 250us or 1.5s, in whole nanoseconds and at most 36500d"
 

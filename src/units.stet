@@ -3,12 +3,13 @@
 // No way of rounding each reading by itself can do both. User and system times of 0.6 units each
 // have one whole unit between them, and either might be the next to reach 1. So, like the adjusted
 // times themselves, each reading starts from the one that was shown before.
-import ./accounting { Reading, Snapshot }
-import ./adjust { Adjusted }
+import ./accounting { Snapshot }
+import ./adjust { Adjusted, Split }
+import ./history { Row }
 import ./nanos { Length }
 
 // A task's latest times by one clock, in nanoseconds and in whole units.
-data Meter { precise: Adjusted, shown: Adjusted }
+data Meter { precise: Adjusted, shown: Split }
 data TaskMeters { tick: Meter, random: Meter }
 
 pub type Meters { unit: Length, tasks: List<TaskMeters> }
@@ -28,7 +29,7 @@ spec fn is_near(shown: Int, precise: Int, unit: Length) -> Bool {
 }
 
 // Whether `shown` is a fair way to give one clock's times in whole units.
-spec fn stands_for(shown: Adjusted, precise: Adjusted, unit: Length) -> Bool {
+spec fn stands_for(shown: Split, precise: Adjusted, unit: Length) -> Bool {
   shown.user + shown.system == (precise.user + precise.system) / unit
     and is_near(shown.user, precise.user, unit)
     and is_near(shown.system, precise.system, unit)
@@ -37,45 +38,60 @@ spec fn stands_for(shown: Adjusted, precise: Adjusted, unit: Length) -> Bool {
     }
 }
 
-// The times that `convert` last returned for a task.
-spec fn Meters.shown(self, task: Size) -> Reading {
-  Reading { tick: @tasks[task].tick.shown, random: @tasks[task].random.shown }
+// The times that `convert` last returned for a task, by the tick and by random samples.
+spec fn Meters.shown(self, task: Size) -> (Split, Split) {
+  (@tasks[task].tick.shown, @tasks[task].random.shown)
+}
+
+spec fn has_not_fallen(before: Split, after: Split) -> Bool {
+  after.user >= before.user and after.system >= before.system
+}
+
+fn Meter.new() -> Meter {
+  Meter { precise: Adjusted.new(), shown: Split { user: 0, system: 0 } }
 }
 
 pub fn Meters.new(task_count: Size, unit: Length) -> Meters {
   claim result.unit == unit
 
-  zero = Meter { precise: Adjusted.new(), shown: Adjusted.new() }
-  Meters { unit, tasks: List.filled(task_count, TaskMeters { tick: zero, random: zero }) }
+  Meters {
+    unit,
+    tasks: List.filled(task_count, TaskMeters { tick: Meter.new(), random: Meter.new() }),
+  }
 }
 
-// Returns the snapshot with its times as counts of the unit. Pass it a run's snapshots in order.
-pub fn Meters.convert(edit self, snapshot: Snapshot) -> Snapshot uses nothing {
+// Returns the snapshot's row, in whole units. Pass it a run's snapshots in order.
+pub fn Meters.convert(edit self, snapshot: Snapshot) -> Row uses nothing {
   claim @unit == old @unit
   claim result.task == snapshot.task and result.load == snapshot.load
   claim result.time == snapshot.time / @unit and result.exact == snapshot.exact / @unit
-  claim stands_for(result.reading.tick, snapshot.reading.tick, @unit)
-  claim stands_for(result.reading.random, snapshot.reading.random, @unit)
-  claim if @unit == 1 { result == snapshot }
+  claim stands_for(result.tick, snapshot.reading.tick, @unit)
+  claim stands_for(result.random, snapshot.reading.random, @unit)
+  claim if @unit == 1 { result == Row.in_nanoseconds(snapshot) }
 
   // The times still add up, and none is below what was last returned for the same task.
   claim if accounting.adds_up(snapshot.reading, snapshot.exact) {
-    accounting.adds_up(result.reading, result.exact)
+    result.tick.user + result.tick.system == result.exact
+      and result.random.user + result.random.system == result.exact
   }
 
-  claim accounting.has_not_fallen((old self).shown(snapshot.task), result.reading)
+  claim has_not_fallen((old self).shown(snapshot.task).0, result.tick)
+  claim has_not_fallen((old self).shown(snapshot.task).1, result.random)
   claim @tasks.size == (old @tasks).size and every id in 0..@tasks.size {
-    @shown(id) == if id == snapshot.task { result.reading } else { (old self).shown(id) }
+    @shown(id)
+      == if id == snapshot.task { (result.tick, result.random) } else { (old self).shown(id) }
   }
 
   edit task = @tasks[snapshot.task]
   task.tick.update(snapshot.reading.tick, @unit)
   task.random.update(snapshot.reading.random, @unit)
-  Snapshot {
-    ..snapshot,
+  Row {
     time: snapshot.time / @unit,
+    task: snapshot.task,
     exact: snapshot.exact / @unit,
-    reading: Reading { tick: task.tick.shown, random: task.random.shown },
+    tick: task.tick.shown,
+    random: task.random.shown,
+    load: snapshot.load,
   }
 }
 
@@ -84,8 +100,8 @@ fn Meter.update(edit self, precise: Adjusted, unit: Length) {
   proved require is_within_ceiling(self, unit)
 
   claim is_within_ceiling(self, unit) and stands_for(@shown, precise, unit)
-  claim @shown.user >= (old @shown).user and @shown.system >= (old @shown).system
+  claim has_not_fallen(old @shown, @shown)
 
   @precise = precise
-  @shown.grow_to(precise.total() / unit, precise.system / unit)
+  @shown = @shown.grown_to(precise.total() / unit, precise.system / unit)
 }

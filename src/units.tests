@@ -1,14 +1,15 @@
 import ./accounting
+import ./adjust { Sampled }
 import ./model
 import ./nanos
 
 // Returns what one clock shows for each of these pairs of user and system times, in turn.
 fn shown_for(readings: [(Int, Int)], unit: Length) -> List<(Int, Int)> {
-  var meter = Meter { precise: Adjusted.new(), shown: Adjusted.new() }
+  var meter = Meter.new()
   var shown = List<(Int, Int)>()
   for (user, system) in readings {
     var precise = Adjusted.new()
-    precise.grow_to(user + system, system)
+    precise.update(Sampled { user: u64(user), system: u64(system) }, user + system)
     meter.update(precise, unit)
     shown.push((meter.shown.user, meter.shown.system))
   }
@@ -46,7 +47,7 @@ test "in any unit, each task's times stay near the run's, add up and never fall"
   unit = each(1, 2, 3, 7, 20)
   scenario = model.small_scenario(seed)
   var meters = Meters.new(scenario.tasks.size, unit)
-  var latest = scenario.tasks.map(_ => Reading { tick: Adjusted.new(), random: Adjusted.new() })
+  var latest = scenario.tasks.map(_ => (Split { user: 0, system: 0 }, Split { user: 0, system: 0 }))
   _ = accounting.run_and_watch(scenario, seed, 1 + seed % 7, snapshot => {
     converted = meters.convert(snapshot)
     expect converted.time == snapshot.time / unit and converted.exact == snapshot.exact / unit
@@ -54,8 +55,8 @@ test "in any unit, each task's times stay near the run's, add up and never fall"
 
     before = latest[snapshot.task]
     for (precise, earlier, shown) in [
-      (snapshot.reading.tick, before.tick, converted.reading.tick),
-      (snapshot.reading.random, before.random, converted.reading.random),
+      (snapshot.reading.tick, before.0, converted.tick),
+      (snapshot.reading.random, before.1, converted.random),
     ] {
       expect shown.user + shown.system == converted.exact
       expect shown.user >= earlier.user and shown.system >= earlier.system
@@ -66,6 +67,6 @@ test "in any unit, each task's times stay near the run's, add up and never fall"
       }
     }
 
-    latest[snapshot.task] = converted.reading
+    latest[snapshot.task] = (converted.tick, converted.random)
   })
 }
