@@ -1,4 +1,5 @@
 import ./clocks { Tally }
+import ./helpers { LatestTimes, shows }
 import ./model
 import ./nanos
 import ./ranking { Rule, Threshold }
@@ -46,22 +47,20 @@ test "from one reading to the next, times never fall and always add up" {
   scenario = model.small_scenario(seed)
   instants = model.timeline(scenario)
   var latest = scenario.tasks.map(_ => Reading { tick: Adjusted.new(), random: Adjusted.new() })
-  var position = (0, 0)
+  var position = (0, 0), times = LatestTimes {}
   books = run_and_watch(scenario, seed, 1 + seed % 20, snapshot => {
     expect (Int(snapshot.time), Int(snapshot.task)) > position
     position = (snapshot.time, snapshot.task)
 
     exact = instants[..snapshot.time].count(instant => instant.owner.task() == snapshot.task)
     expect snapshot.exact == exact
-    before = latest[snapshot.task]
-    for (earlier, later) in [
-      (before.tick, snapshot.reading.tick),
-      (before.random, snapshot.reading.random),
-    ] {
-      expect later.user >= earlier.user and later.system >= earlier.system
-      expect later.user + later.system == exact
-    }
-
+    Reading { tick, random } = snapshot.reading
+    times.expect_to_add_up_and_not_fall(
+      snapshot.task,
+      exact,
+      (tick.user, tick.system),
+      (random.user, random.system),
+    )
     latest[snapshot.task] = snapshot.reading
   })
 
@@ -107,16 +106,6 @@ test "stretching a run over decades stretches its accounts exactly" {
   for id, handler in short.handlers { expect long.handlers[id].exact == handler.exact * factor }
 }
 
-// Whether each figure is its average, rounded to two places.
-fn shows(load: SampledLoad, averages: [F64; 3]) -> Bool {
-  for i, figure in load.figures() {
-    shown = figure.to_float() else return false
-    if (shown - averages[i]).abs() > 0.005_001 { return false }
-  }
-
-  true
-}
-
 test "the load at each reading is what sampling the model every five seconds gives" {
   seed = each(0..300)
   scenario = model.small_scenario(seed)
@@ -127,10 +116,7 @@ test "the load at each reading is what sampling the model every five seconds giv
   for instant in model.timeline(scenario) {
     for _ in 0..seconds {
       if by_second.size % 5 == 0 {
-        for i, window in [60.0, 300.0, 900.0] {
-          kept = F64(-5.0 / window).exp()
-          averages[i] = averages[i] * kept + F64(instant.runnable) * (1.0 - kept)
-        }
+        averages = model.updated_loads(averages, F64(instant.runnable))
       }
 
       by_second.push(averages)
@@ -139,8 +125,8 @@ test "the load at each reading is what sampling the model every five seconds giv
 
   long = model.stretched(scenario, seconds * nanos.second)
   books = run_and_watch(long, seed, (1 + seed % 23) * nanos.second, snapshot => {
-    expect shows(snapshot.load, by_second[snapshot.time / nanos.second])
+    expect shows(snapshot.load.figures(), by_second[snapshot.time / nanos.second])
   })
 
-  expect shows(books.load, averages)
+  expect shows(books.load.figures(), averages)
 }

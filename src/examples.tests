@@ -1,5 +1,6 @@
 // Reports and histories that the owner gave as examples, from the real main on a simulated machine.
 import server/scenarios { CommandResult, run_command }
+import ./helpers { history_of }
 import ./main as cputime
 
 fn expect_report(arguments: Str, input: Str, expected: Str) {
@@ -583,8 +584,7 @@ test "an exact load that climbs toward 0.125 shows 0.12" with scenarios {
 
 // The rows have spaces in place of tabs.
 fn expect_history(arguments: Str, input: Str, rows: Str) {
-  heading = "time task exact tick_user tick_system random_user random_system load1 load5 load15"
-  expect_report("--history {arguments}", input, "{heading}\n{rows}".replace(" ", "\t"))
+  expect_report("--history {arguments}", input, history_of(rows.lines()).trim_suffix("\n"))
 }
 
 test "a history in hundredths of a second" with scenarios {

@@ -1,5 +1,6 @@
 // These tests run the real main on a simulated machine.
 import server/scenarios { CommandResult, run_command, start_command }
+import ./helpers { LatestTimes, history_of }
 import ./model
 
 const dodge: [u8] = embed "../examples/dodge.txt"
@@ -72,13 +73,12 @@ test "the history skips readings that find nothing new, and ends with the run" w
 
   // Each tick period has just one kind of work, so both kinds of sample are exact.
   lines = [
-    "time task exact tick_user tick_system random_user random_system load1 load5 load15",
     "10000000000 early 10000000000 8000000000 2000000000 8000000000 2000000000 0.15 0.03 0.01",
     "20000000000 early 12000000000 8000000000 4000000000 8000000000 4000000000 0.13 0.03 0.01",
     "64000000000 late 2000000000 2000000000 0 2000000000 0 0.07 0.03 0.01",
   ]
 
-  expected = CommandResult { stdout: lines.join("\n").replace(" ", "\t") + "\n" }
+  expected = CommandResult { stdout: history_of(lines) }
   with_tool(() => {
     expect run_command("--history --interval 10s", input: input) == expected
   })
@@ -89,18 +89,16 @@ test "the history is the model's, line for line" with scenarios {
     () => for seed in 0..100 {
       input = model.small_scenario(seed)
       interval = 1 + seed % 20
-      var expected =
-        "time task exact tick_user tick_system random_user random_system load1 load5 load15\n"
+      var rows = List<Text>()
       for reading in model.readings(input, seed, interval) {
         if not reading.has_run { continue }
-        expected.add("{reading.time} task{reading.task} {reading.exact} ")
-        expected.add("{reading.tick.0} {reading.tick.1} {reading.random.0} {reading.random.1} ")
-        expected.add("0.00 0.00 0.00\n")
+        times = "{reading.tick.0} {reading.tick.1} {reading.random.0} {reading.random.1}"
+        rows.push("{reading.time} task{reading.task} {reading.exact} {times} 0.00 0.00 0.00")
       }
 
       arguments = "--history --seed {seed} --interval {interval}ns"
       expect run_command(arguments, input: model.file_of(input))
-        == CommandResult { stdout: expected.replace(" ", "\t") }
+        == CommandResult { stdout: history_of(rows) }
     }
   )
 }
@@ -121,7 +119,7 @@ test "a unit changes only the history's times, which still add up and never fall
       lines = converted.lines()
       expect lines.size == plain_lines.size and lines[0] == plain_lines[0]
 
-      var latest = Map<(Text, Int), Int>()
+      var times = LatestTimes {}
       for row in 1..lines.size {
         precise = plain_lines[row].split('\t').list()
         shown = lines[row].split('\t').list()
@@ -130,17 +128,16 @@ test "a unit changes only the history's times, which still add up and never fall
           expect number(shown[column]) == number(precise[column]) / unit
         }
 
-        for user in [3, 5] {
-          expect number(shown[user]) + number(shown[user + 1]) == number(shown[2])
+        for column in 3..7 {
+          expect (number(shown[column]) - number(precise[column]) / unit).abs() <= 1
         }
 
-        for column in 3..7 {
-          time = number(shown[column])
-          expect (time - number(precise[column]) / unit).abs() <= 1
-          edit before = latest.get_or_insert((shown[1], column), 0)
-          expect time >= before
-          before = time
-        }
+        times.expect_to_add_up_and_not_fall(
+          task: number(shown[1].trim_prefix("task")),
+          exact: number(shown[2]),
+          tick: (number(shown[3]), number(shown[4])),
+          random: (number(shown[5]), number(shown[6])),
+        )
       }
     }
   )

@@ -189,17 +189,23 @@ pub fn spread(instants: [Instant], owners: [Owner], tick: Int) -> Int {
   sum.isqrt()
 }
 
+// Returns the load averages five seconds on, if that update finds this many runnable tasks.
+pub fn updated_loads(take averages: [F64; 3], runnable: F64) -> [F64; 3] {
+  for i, window in [60.0, 300.0, 900.0] {
+    kept = F64(-5.0 / window).exp()
+    averages[i] = averages[i] * kept + runnable * (1.0 - kept)
+  }
+
+  averages
+}
+
 // Returns the exact load averages at the end, if each instant lasts this many tenths of a second.
 pub fn exact_loads(instants: [Instant], tenths: Int) -> [F64; 3] {
   counts = instants.flat_map(instant => List.filled(tenths, Int(instant.runnable)))
   var averages = [0.0; 3]
   for period in counts.chunks(50) {
     if period.size < 50 { continue }
-    mean = F64(period.sum()) / 50.0
-    for i, window in [60.0, 300.0, 900.0] {
-      kept = F64(-5.0 / window).exp()
-      averages[i] = averages[i] * kept + mean * (1.0 - kept)
-    }
+    averages = updated_loads(averages, F64(period.sum()) / 50.0)
   }
 
   averages

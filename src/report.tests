@@ -1,4 +1,5 @@
 // These read the numbers back out of a report, and compare them with the model's.
+import ./helpers { shows }
 import ./model
 import ./scenario as scenario_file
 import ./summary
@@ -123,15 +124,7 @@ test "every account is shown under its own name" {
   seed = each(0..100)
   scenario = model.small_scenario(seed)
   instants = model.timeline(scenario)
-  var tallies = List<(Text, Tally)>()
-  for id, task in scenario.tasks {
-    tallies.push(("task {task.name}", model_total(scenario, id, seed)))
-  }
-
-  for id, irq in scenario.interrupts {
-    tallies.push(("irq {irq.name}", model.tally(instants, :handler(id), scenario.tick, seed)))
-  }
-
+  var tallies = model_accounts(scenario, seed).map(((name, tally, _)) => (name, tally))
   tallies.push(("idle", model.tally(instants, :idle, scenario.tick, seed)))
   total = Tally {
     exact: scenario.duration,
@@ -179,9 +172,6 @@ test "every report ends with the model's exact loads" {
   last_line = report.lines().last() else panic("a report has lines")
   (title, some(figures)) = last_line.cut(':') else panic("a line of loads has a colon")
   expect title == "Exact load averages over 1, 5 and 15 minutes"
-  shown = figures.words().filter_map(figure => figure.to_float())
-  expect shown.size == 3
-  for i, average in model.exact_loads(model.timeline(scenario), tenths) {
-    expect (shown[i] - average).abs() <= 0.005_001
-  }
+  averages = model.exact_loads(model.timeline(scenario), tenths)
+  expect shows(figures.words().map(figure => copy figure), averages)
 }

@@ -32,12 +32,11 @@ test "catching up matches a sample every five seconds, in floats" (stretches: [S
     now += stretch.seconds
     load.advance(now * nanos.second, stretch.runnable)
 
-    for i, window in [60.0, 300.0, 900.0] {
-      kept = F64(-5.0 / window).exp()
-      for _ in 0..samples {
-        expected[i] = expected[i] * kept + F64(stretch.runnable) * (1.0 - kept)
-      }
+    for _ in 0..samples {
+      expected = model.updated_loads(expected, F64(stretch.runnable))
+    }
 
+    for i in 0..3 {
       expect (as_float(load.levels[i]) - expected[i]).abs() < 0.000_01
     }
   }

@@ -1,5 +1,6 @@
 import ./accounting
 import ./adjust { Sampled }
+import ./helpers { LatestTimes }
 import ./model
 import ./nanos
 
@@ -47,26 +48,25 @@ test "in any unit, each task's times stay near the run's, add up and never fall"
   unit = each(1, 2, 3, 7, 20)
   scenario = model.small_scenario(seed)
   var meters = Meters.new(scenario.tasks.size, unit)
-  var latest = scenario.tasks.map(_ => (Split { user: 0, system: 0 }, Split { user: 0, system: 0 }))
+  var times = LatestTimes {}
   _ = accounting.run_and_watch(scenario, seed, 1 + seed % 7, snapshot => {
     converted = meters.convert(snapshot)
     expect converted.time == snapshot.time / unit and converted.exact == snapshot.exact / unit
     expect converted.task == snapshot.task and converted.load == snapshot.load
 
-    before = latest[snapshot.task]
-    for (precise, earlier, shown) in [
-      (snapshot.reading.tick, before.0, converted.tick),
-      (snapshot.reading.random, before.1, converted.random),
-    ] {
-      expect shown.user + shown.system == converted.exact
-      expect shown.user >= earlier.user and shown.system >= earlier.system
+    Row { task, exact, tick, random, .. } = converted
+    times.expect_to_add_up_and_not_fall(
+      task,
+      exact,
+      (tick.user, tick.system),
+      (random.user, random.system),
+    )
+    for (precise, shown) in [(snapshot.reading.tick, tick), (snapshot.reading.random, random)] {
       expect_near(shown.user, precise.user, unit)
       expect_near(shown.system, precise.system, unit)
       if precise.user % unit == 0 and precise.system % unit == 0 {
         expect shown.user * unit == precise.user and shown.system * unit == precise.system
       }
     }
-
-    latest[snapshot.task] = (converted.tick, converted.random)
   })
 }
