@@ -1,13 +1,25 @@
 // Reports and histories that the owner gave as examples, from the real main on a simulated machine.
+// Each is compared whole. Refusals, and tests that look at part of the output, go in main.tests.
 import server/scenarios { CommandResult, run_command }
 import ./helpers { history_of }
 import ./main as cputime
 
-fn expect_report(arguments: Str, input: Str, expected: Str) {
+fn expect_output(arguments: Str, input: Str, stdout: Str) {
   scenarios.run(cputime.main, autostart: false, () => {
-    expect run_command(arguments, input: input) == CommandResult { stdout: "{expected}\n" }
+    expect run_command(arguments, input: input) == CommandResult { stdout }
   })
 }
+
+fn expect_report(arguments: Str, input: Str, report: Str) {
+  expect_output(arguments, input, "{report}\n")
+}
+
+// The rows have spaces in place of tabs.
+fn expect_history(arguments: Str, input: Str, rows: Str) {
+  expect_output("--history {arguments}", input, history_of(rows.lines()))
+}
+
+// ---- Reports: rankings and verdicts ----
 
 const rhythms = """
   duration 4s
@@ -247,86 +259,78 @@ test "handlers are ranked among the tasks, and after them in a tie" with scenari
   expect_report("--rank-irqs -t 5ms,50%", input, expected)
 }
 
-test "a spread of years is exact" with scenarios {
+// ---- Reports: accounts and splits ----
+
+test "waiting interrupts are all served, in a report with no tasks" with scenarios {
   input = """
-    duration 36500d
-    tick 12000d
-    task a from 1ns until 2ns user 20000d
+    duration 6ms
+    irq x every 500us until 1500us cost 2ms
+    irq y every 1s from 1500us cost 1ms
     """
 
   expected = """
-    Simulated 36500d with a tick every 12000d. Times are in milliseconds.
+    Simulated 6ms with a tick every 1ms. Times are in milliseconds.
 
-    Overcharged under tick sampling by more than 0.7sd: nobody
+    Overcharged under tick sampling by more than 5%: nobody
 
-    Escaped tick sampling by more than 0.7sd
-    rank  task              exact            sampled             error  of exact
-       1  a     1,728,000,000,000  1,036,800,000,000  -691,200,000,000    -40.0%
-
-    Errors against chance
-    account  verdict                  spread    tick  random
-    task a   over     488,752,207,156.141649  -1.4sd  +0.7sd
+    Escaped tick sampling by more than 5%: nobody
 
     Processor time by each clock
-    account              exact               tick             random
-    task a   1,728,000,000,000  1,036,800,000,000  2,073,600,000,000
-    idle     1,425,600,000,000  2,073,600,000,000  1,036,800,000,000
-    total    3,153,600,000,000  3,110,400,000,000  3,110,400,000,000
-
-    User and system time, with the sampled shares scaled to the exact total every 36500d
-    task  by                   user  system
-    a     exact   1,728,000,000,000       0
-          tick    1,728,000,000,000       0
-          random  1,728,000,000,000       0
+    account  exact  tick  random
+    irq x        5     5       5
+    irq y        1     1       1
+    idle         0     0       0
+    total        6     6       6
 
     Load averages over 1, 5 and 15 minutes: 0.00 0.00 0.00
     Exact load averages over 1, 5 and 15 minutes: 0.00 0.00 0.00
     """
 
-  expect_report("-t 0.7sd --interval 36500d", input, expected)
+  expect_report("-t 5%", input, expected)
 }
 
-test "a century of one task with a short tick" with scenarios {
+test "a split that's read only once" with scenarios {
   input = """
-    duration 36500d
-    tick 10us
-    task a from 3us until 4us user 36000d
-    irq timer every 1d from 9us cost 1us
+    duration 60s
+    task a every 1ms user 600us kernel 100us
+    irq x every 1m from 59s cost 300us
     """
 
   expected = """
-    Simulated 36500d with a tick every 10us. Times are in milliseconds.
+    Simulated 1m with a tick every 1ms. Times are in milliseconds.
 
-    Overcharged under tick sampling by more than 5% and 3sd
-    rank  task        exact  sampled     error  of exact
-       1  irq timer  36.500  365.000  +328.500   +900.0%
+    Overcharged under tick sampling by more than 5% and 3sd: nobody
 
-    Escaped tick sampling by more than 5% and 3sd: nobody
+    Escaped tick sampling by more than 5% and 3sd
+    rank  task   exact  sampled    error  of exact
+       1  a     42,000        1  -41,999   -100.0%
 
     Errors against chance
-    account    verdict    spread      tick  random
-    task a     within   0.569252  -569.2sd  +1.9sd
-    irq timer  over     0.573149  +573.1sd  -1.9sd
+    account  verdict      spread      tick  random
+    task a   over     112.249721  -374.2sd  -1.3sd
+    irq x    unsure     0.458257    -0.7sd  -0.7sd
 
     Processor time by each clock
-    account                    exact                   tick                 random
-    task a     3,110,400,000,000.000  3,110,399,999,675.990  3,110,400,000,001.090
-    irq timer                 36.500                365.000                 35.410
-    idle          43,199,999,963.500     43,199,999,959.010     43,199,999,963.500
-    total      3,153,600,000,000.000  3,153,600,000,000.000  3,153,600,000,000.000
+    account       exact        tick      random
+    task a   42,000.000       1.000  41,850.000
+    irq x         0.300       0.000       0.000
+    idle     17,999.700  59,999.000  18,150.000
+    total    60,000.000  60,000.000  60,000.000
 
-    User and system time, with the sampled shares scaled to the exact total every 36500d
-    task  by                   user  system
-    a     exact   3,110,400,000,000       0
-          tick    3,110,400,000,000       0
-          random  3,110,400,000,000       0
+    User and system time, with the sampled shares scaled to the exact total every 1m
+    task  by               user         system
+    a     exact   36,000.000000   6,000.000000
+          tick         0.000000  42,000.000000
+          random  36,088.888889   5,911.111111
 
     Load averages over 1, 5 and 15 minutes: 0.00 0.00 0.00
-    Exact load averages over 1, 5 and 15 minutes: 0.00 0.00 0.00
+    Exact load averages over 1, 5 and 15 minutes: 0.44 0.13 0.05
     """
 
-  expect_report("--rank-irqs --interval 36500d", input, expected)
+  expect_report("--interval 60s", input, expected)
 }
+
+// ---- Reports: loads ----
 
 test "a busy task that the load samples never find" with scenarios {
   input = "duration 1h\ntask a every 100ms user 99ms\n"
@@ -443,6 +447,117 @@ test "exact loads count waiting and interrupted tasks, up to the last update" wi
   expect_report("--interval 2.5s", input, expected)
 }
 
+test "an exact load that climbs toward 0.125 shows 0.12" with scenarios {
+  input = "duration 6h\ntask a every 1s user 125ms\n"
+  expected = """
+    Simulated 6h with a tick every 1ms. Times are in milliseconds.
+
+    Overcharged under tick sampling by more than 5%: nobody
+
+    Escaped tick sampling by more than 5%: nobody
+
+    Processor time by each clock
+    account       exact        tick      random
+    task a    2,700,000   2,700,000   2,700,000
+    idle     18,900,000  18,900,000  18,900,000
+    total    21,600,000  21,600,000  21,600,000
+
+    User and system time, with the sampled shares scaled to the exact total every 1s
+    task  by           user  system
+    a     exact   2,700,000       0
+          tick    2,700,000       0
+          random  2,700,000       0
+
+    Load averages over 1, 5 and 15 minutes: 0.00 0.00 0.00
+    Exact load averages over 1, 5 and 15 minutes: 0.12 0.12 0.12
+    """
+
+  expect_report("-t 5%", input, expected)
+}
+
+// ---- Reports: the longest times ----
+
+test "a spread of years is exact" with scenarios {
+  input = """
+    duration 36500d
+    tick 12000d
+    task a from 1ns until 2ns user 20000d
+    """
+
+  expected = """
+    Simulated 36500d with a tick every 12000d. Times are in milliseconds.
+
+    Overcharged under tick sampling by more than 0.7sd: nobody
+
+    Escaped tick sampling by more than 0.7sd
+    rank  task              exact            sampled             error  of exact
+       1  a     1,728,000,000,000  1,036,800,000,000  -691,200,000,000    -40.0%
+
+    Errors against chance
+    account  verdict                  spread    tick  random
+    task a   over     488,752,207,156.141649  -1.4sd  +0.7sd
+
+    Processor time by each clock
+    account              exact               tick             random
+    task a   1,728,000,000,000  1,036,800,000,000  2,073,600,000,000
+    idle     1,425,600,000,000  2,073,600,000,000  1,036,800,000,000
+    total    3,153,600,000,000  3,110,400,000,000  3,110,400,000,000
+
+    User and system time, with the sampled shares scaled to the exact total every 36500d
+    task  by                   user  system
+    a     exact   1,728,000,000,000       0
+          tick    1,728,000,000,000       0
+          random  1,728,000,000,000       0
+
+    Load averages over 1, 5 and 15 minutes: 0.00 0.00 0.00
+    Exact load averages over 1, 5 and 15 minutes: 0.00 0.00 0.00
+    """
+
+  expect_report("-t 0.7sd --interval 36500d", input, expected)
+}
+
+test "a century of one task with a short tick" with scenarios {
+  input = """
+    duration 36500d
+    tick 10us
+    task a from 3us until 4us user 36000d
+    irq timer every 1d from 9us cost 1us
+    """
+
+  expected = """
+    Simulated 36500d with a tick every 10us. Times are in milliseconds.
+
+    Overcharged under tick sampling by more than 5% and 3sd
+    rank  task        exact  sampled     error  of exact
+       1  irq timer  36.500  365.000  +328.500   +900.0%
+
+    Escaped tick sampling by more than 5% and 3sd: nobody
+
+    Errors against chance
+    account    verdict    spread      tick  random
+    task a     within   0.569252  -569.2sd  +1.9sd
+    irq timer  over     0.573149  +573.1sd  -1.9sd
+
+    Processor time by each clock
+    account                    exact                   tick                 random
+    task a     3,110,400,000,000.000  3,110,399,999,675.990  3,110,400,000,001.090
+    irq timer                 36.500                365.000                 35.410
+    idle          43,199,999,963.500     43,199,999,959.010     43,199,999,963.500
+    total      3,153,600,000,000.000  3,153,600,000,000.000  3,153,600,000,000.000
+
+    User and system time, with the sampled shares scaled to the exact total every 36500d
+    task  by                   user  system
+    a     exact   3,110,400,000,000       0
+          tick    3,110,400,000,000       0
+          random  3,110,400,000,000       0
+
+    Load averages over 1, 5 and 15 minutes: 0.00 0.00 0.00
+    Exact load averages over 1, 5 and 15 minutes: 0.00 0.00 0.00
+    """
+
+  expect_report("--rank-irqs --interval 36500d", input, expected)
+}
+
 test "exact loads after an idle century" with scenarios {
   input = """
     duration 36500d
@@ -485,180 +600,7 @@ test "exact loads after an idle century" with scenarios {
   expect_report("--interval 36500d", input, expected)
 }
 
-test "a split that's read only once" with scenarios {
-  input = """
-    duration 60s
-    task a every 1ms user 600us kernel 100us
-    irq x every 1m from 59s cost 300us
-    """
-
-  expected = """
-    Simulated 1m with a tick every 1ms. Times are in milliseconds.
-
-    Overcharged under tick sampling by more than 5% and 3sd: nobody
-
-    Escaped tick sampling by more than 5% and 3sd
-    rank  task   exact  sampled    error  of exact
-       1  a     42,000        1  -41,999   -100.0%
-
-    Errors against chance
-    account  verdict      spread      tick  random
-    task a   over     112.249721  -374.2sd  -1.3sd
-    irq x    unsure     0.458257    -0.7sd  -0.7sd
-
-    Processor time by each clock
-    account       exact        tick      random
-    task a   42,000.000       1.000  41,850.000
-    irq x         0.300       0.000       0.000
-    idle     17,999.700  59,999.000  18,150.000
-    total    60,000.000  60,000.000  60,000.000
-
-    User and system time, with the sampled shares scaled to the exact total every 1m
-    task  by               user         system
-    a     exact   36,000.000000   6,000.000000
-          tick         0.000000  42,000.000000
-          random  36,088.888889   5,911.111111
-
-    Load averages over 1, 5 and 15 minutes: 0.00 0.00 0.00
-    Exact load averages over 1, 5 and 15 minutes: 0.44 0.13 0.05
-    """
-
-  expect_report("--interval 60s", input, expected)
-}
-
-test "waiting interrupts are all served, in a report with no tasks" with scenarios {
-  input = """
-    duration 6ms
-    irq x every 500us until 1500us cost 2ms
-    irq y every 1s from 1500us cost 1ms
-    """
-
-  expected = """
-    Simulated 6ms with a tick every 1ms. Times are in milliseconds.
-
-    Overcharged under tick sampling by more than 5%: nobody
-
-    Escaped tick sampling by more than 5%: nobody
-
-    Processor time by each clock
-    account  exact  tick  random
-    irq x        5     5       5
-    irq y        1     1       1
-    idle         0     0       0
-    total        6     6       6
-
-    Load averages over 1, 5 and 15 minutes: 0.00 0.00 0.00
-    Exact load averages over 1, 5 and 15 minutes: 0.00 0.00 0.00
-    """
-
-  expect_report("-t 5%", input, expected)
-}
-
-test "an exact load that climbs toward 0.125 shows 0.12" with scenarios {
-  input = "duration 6h\ntask a every 1s user 125ms\n"
-  expected = """
-    Simulated 6h with a tick every 1ms. Times are in milliseconds.
-
-    Overcharged under tick sampling by more than 5%: nobody
-
-    Escaped tick sampling by more than 5%: nobody
-
-    Processor time by each clock
-    account       exact        tick      random
-    task a    2,700,000   2,700,000   2,700,000
-    idle     18,900,000  18,900,000  18,900,000
-    total    21,600,000  21,600,000  21,600,000
-
-    User and system time, with the sampled shares scaled to the exact total every 1s
-    task  by           user  system
-    a     exact   2,700,000       0
-          tick    2,700,000       0
-          random  2,700,000       0
-
-    Load averages over 1, 5 and 15 minutes: 0.00 0.00 0.00
-    Exact load averages over 1, 5 and 15 minutes: 0.12 0.12 0.12
-    """
-
-  expect_report("-t 5%", input, expected)
-}
-
-// The rows have spaces in place of tabs.
-fn expect_history(arguments: Str, input: Str, rows: Str) {
-  expect_report("--history {arguments}", input, history_of(rows.lines()).trim_suffix("\n"))
-}
-
-test "a history in hundredths of a second" with scenarios {
-  input = "duration 3s\ntask build user 70ms kernel 30ms\n"
-  rows = """
-    100 build 100 70 30 70 30 0.00 0.00 0.00
-    200 build 200 140 60 140 60 0.00 0.00 0.00
-    300 build 300 210 90 210 90 0.00 0.00 0.00
-    """
-
-  expect_history("--unit 10ms", input, rows)
-}
-
-test "a dodger's history is rounded down, to the end of the run" with scenarios {
-  input = "duration 2500ms\ntask dodger every 1ms priority 1 kernel 637us\ntask build user 1s\n"
-  rows = """
-    100 dodger 63 63 0 0 63 0.00 0.00 0.00
-    100 build 36 36 0 36 0 0.00 0.00 0.00
-    200 dodger 127 127 0 0 127 0.00 0.00 0.00
-    200 build 72 72 0 72 0 0.00 0.00 0.00
-    250 dodger 159 159 0 0 159 0.00 0.00 0.00
-    250 build 90 90 0 90 0 0.00 0.00 0.00
-    """
-
-  expect_history("--unit 10ms", input, rows)
-}
-
-test "a task that runs for less than a unit still gets its lines" with scenarios {
-  input = "duration 4s\ntask light every 1s user 3ms\nirq disk every 1s from 500ms cost 20ms\n"
-  rows = """
-    100 light 0 0 0 0 0 0.00 0.00 0.00
-    200 light 0 0 0 0 0 0.00 0.00 0.00
-    300 light 0 0 0 0 0 0.00 0.00 0.00
-    400 light 1 1 0 1 0 0.00 0.00 0.00
-    """
-
-  expect_history("--unit 10ms", input, rows)
-}
-
-test "a unit that doesn't divide the interval" with scenarios {
-  input = "duration 10s\ntask a every 5s user 1400ms kernel 700ms\n"
-  rows = """
-    3 a 3 2 1 2 1 0.00 0.00 0.00
-    10 a 6 4 2 4 2 0.00 0.00 0.00
-    """
-
-  expect_history("--interval 2500ms --unit 0.7s", input, rows)
-}
-
-test "a unit of a nanosecond" with scenarios {
-  input = "duration 7ms\ntask a user 1300us kernel 900us\n"
-  rows = """
-    3000000 a 3000000 2000000 1000000 3000000 0 0.00 0.00 0.00
-    6000000 a 6000000 3000000 3000000 5000000 1000000 0.00 0.00 0.00
-    7000000 a 7000000 4000000 3000000 6000000 1000000 0.00 0.00 0.00
-    """
-
-  expect_history("--interval 3ms --unit 1ns", input, rows)
-}
-
-test "a unit of a century" with scenarios {
-  input = "duration 36500d\ntask a user 36500d\n"
-  rows = """
-    0 a 0 0 0 0 0 1.00 1.00 1.00
-    1 a 1 1 0 1 0 1.00 1.00 1.00
-    """
-
-  expect_history("--interval 18250d --unit 36500d", input, rows)
-}
-
-test "a name can have an accent, and a comment a no-break space" with scenarios {
-  input = "duration 1s # one\u{a0}second\ntask café every 1ms user 100us\n"
-  expect_history("", input, "1000000000 café 100000000 100000000 0 100000000 0 0.00 0.00 0.00")
-}
+// ---- Histories: who runs, and how the time is split ----
 
 test "a task that wakes on a tick goes ahead of the one whose turn it ends" with scenarios {
   input = "duration 8ms\ntask a user 1s\ntask b user 1s\ntask c every 1s from 3ms user 2ms\n"
@@ -706,6 +648,50 @@ test "a time that would fall stands still" with scenarios {
   expect_history("--interval 500us", input, rows)
 }
 
+test "a name can have an accent, and a comment a no-break space" with scenarios {
+  input = "duration 1s # one\u{a0}second\ntask café every 1ms user 100us\n"
+  expect_history("", input, "1000000000 café 100000000 100000000 0 100000000 0 0.00 0.00 0.00")
+}
+
+// ---- Histories: whole units ----
+
+test "a history in hundredths of a second" with scenarios {
+  input = "duration 3s\ntask build user 70ms kernel 30ms\n"
+  rows = """
+    100 build 100 70 30 70 30 0.00 0.00 0.00
+    200 build 200 140 60 140 60 0.00 0.00 0.00
+    300 build 300 210 90 210 90 0.00 0.00 0.00
+    """
+
+  expect_history("--unit 10ms", input, rows)
+}
+
+test "a dodger's history is rounded down, to the end of the run" with scenarios {
+  input = "duration 2500ms\ntask dodger every 1ms priority 1 kernel 637us\ntask build user 1s\n"
+  rows = """
+    100 dodger 63 63 0 0 63 0.00 0.00 0.00
+    100 build 36 36 0 36 0 0.00 0.00 0.00
+    200 dodger 127 127 0 0 127 0.00 0.00 0.00
+    200 build 72 72 0 72 0 0.00 0.00 0.00
+    250 dodger 159 159 0 0 159 0.00 0.00 0.00
+    250 build 90 90 0 90 0 0.00 0.00 0.00
+    """
+
+  expect_history("--unit 10ms", input, rows)
+}
+
+test "a task that runs for less than a unit still gets its lines" with scenarios {
+  input = "duration 4s\ntask light every 1s user 3ms\nirq disk every 1s from 500ms cost 20ms\n"
+  rows = """
+    100 light 0 0 0 0 0 0.00 0.00 0.00
+    200 light 0 0 0 0 0 0.00 0.00 0.00
+    300 light 0 0 0 0 0 0.00 0.00 0.00
+    400 light 1 1 0 1 0 0.00 0.00 0.00
+    """
+
+  expect_history("--unit 10ms", input, rows)
+}
+
 test "a sliver of user time can show as a whole unit" with scenarios {
   input = "duration 3s\ntask a every 10s user 1ms sleep 1s kernel 1s\n"
   rows = """
@@ -716,4 +702,35 @@ test "a sliver of user time can show as a whole unit" with scenarios {
     """
 
   expect_history("--unit 10ms --interval 505ms", input, rows)
+}
+
+test "a unit that doesn't divide the interval" with scenarios {
+  input = "duration 10s\ntask a every 5s user 1400ms kernel 700ms\n"
+  rows = """
+    3 a 3 2 1 2 1 0.00 0.00 0.00
+    10 a 6 4 2 4 2 0.00 0.00 0.00
+    """
+
+  expect_history("--interval 2500ms --unit 0.7s", input, rows)
+}
+
+test "a unit of a nanosecond" with scenarios {
+  input = "duration 7ms\ntask a user 1300us kernel 900us\n"
+  rows = """
+    3000000 a 3000000 2000000 1000000 3000000 0 0.00 0.00 0.00
+    6000000 a 6000000 3000000 3000000 5000000 1000000 0.00 0.00 0.00
+    7000000 a 7000000 4000000 3000000 6000000 1000000 0.00 0.00 0.00
+    """
+
+  expect_history("--interval 3ms --unit 1ns", input, rows)
+}
+
+test "a unit of a century" with scenarios {
+  input = "duration 36500d\ntask a user 36500d\n"
+  rows = """
+    0 a 0 0 0 0 0 1.00 1.00 1.00
+    1 a 1 1 0 1 0 1.00 1.00 1.00
+    """
+
+  expect_history("--interval 18250d --unit 36500d", input, rows)
 }

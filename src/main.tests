@@ -1,4 +1,5 @@
-// These tests run the real main on a simulated machine.
+// These tests run the real main on a simulated machine, and are grouped by what a user sees. A case
+// whose whole output the owner gave goes in examples.tests.
 import server/scenarios { CommandResult, run_command, start_command }
 import ./helpers { LatestTimes, history_of }
 import ./model
@@ -11,6 +12,8 @@ fn with_tool(scene: fn()) {
   scenarios.run(main, autostart: false, files: [("dodge", dodge.utf8_lossy())], scene)
 }
 
+// ---- Reading the scenario ----
+
 test "the README's example, from a file or from standard input" with scenarios {
   expected = CommandResult { stdout: dodge_report.utf8_lossy() }
   with_tool(() => {
@@ -19,6 +22,8 @@ test "the README's example, from a file or from standard input" with scenarios {
     expect run_command("-", input: "\u{feff}{dodge.utf8_lossy()}") == expected
   })
 }
+
+// ---- The report ----
 
 test "a percentage alone gives a report with no spreads" with scenarios {
   with_tool(() => {
@@ -63,6 +68,81 @@ test "the threshold and the sampler decide who is flagged" with scenarios {
   })
 }
 
+test "every option reaches the report" with scenarios {
+  with_tool(
+    () => for seed in 0..100 {
+      input = model.small_scenario(seed)
+      interval = 1 + seed % 20
+      sampler = Sampler.all[seed % 2]
+      threshold = [
+        Threshold { time: seed % 3 },
+        Threshold { spreads: 100 * seed },
+        Threshold { share: 1000 * seed, time: 1, spreads: 5000 },
+      ][seed / 6 % 3]
+      ranks_irqs = seed % 5 < 2
+      expected = report.text(input, summary.of(input, seed, interval, Rule {
+        threshold,
+        sampler,
+        ranks_irqs,
+      }))
+
+      arguments = "--seed {seed} --interval {interval}ns --rank-by {sampler.name} -t {threshold}"
+        + if ranks_irqs { " --rank-irqs" } else { "" }
+      expect run_command(arguments, input: model.file_of(input))
+        == CommandResult { stdout: expected }
+    }
+  )
+}
+
+test "splits that the interval decides stand under different headings" with scenarios {
+  input = """
+    duration 60s
+    task a every 1ms user 600us kernel 100us
+    irq x every 1m from 59s cost 300us
+    """
+
+  with_tool(() => {
+    often = run_command("", input: input).stdout
+    once = run_command("--interval 60s", input: input).stdout
+    expect often.words().list().join(" ").contains(" tick 41,300.000000 700.000000 ")
+    expect once.words().list().join(" ").contains(" tick 0.000000 42,000.000000 ")
+    expect often.contains("scaled to the exact total every 1s\n")
+    expect once.contains("scaled to the exact total every 1m\n")
+  })
+}
+
+test "a report can be made again from the interval that it names" (
+  seed: Int,
+  interval: LengthOption,
+) with scenarios {
+  input = model.file_of(model.small_scenario(seed)) + "task last user 2ns kernel 1ns\n"
+  with_tool(() => {
+    saved = run_command("--seed {seed} --interval {interval.length}ns", input: input)
+    heading = saved.stdout.lines().first_where(line => line.starts_with("User and system time"))
+      else panic("a report with a task has a split")
+    named = heading.words().last() else panic("the heading has words")
+    expect nanos.parse(named) == interval.length
+    expect run_command("--seed {seed} --interval {named}", input: input) == saved
+  })
+}
+
+test "a nanosecond that's charged as a century" with scenarios {
+  with_tool(() => {
+    input = "duration 36500d\ntick 36500d\ntask unlucky from 3153599999999999999ns user 1ns"
+    expect run_command("", input: input).stdout.contains("+315359999999999999900.0%")
+  })
+}
+
+// ---- The history ----
+
+test "readings are a second apart unless an interval is given" with scenarios {
+  with_tool(() => {
+    history = run_command("--history", input: "duration 3s\ntask a user 1h").stdout
+    expect history.lines().map(line => line.cut('\t').0)
+      == ["time", "1000000000", "2000000000", "3000000000"]
+  })
+}
+
 test "the history skips readings that find nothing new, and ends with the run" with scenarios {
   input = """
     duration 64s
@@ -101,6 +181,12 @@ test "the history is the model's, line for line" with scenarios {
         == CommandResult { stdout: history_of(rows) }
     }
   )
+}
+
+test "the options for the rankings leave the history alone" with scenarios {
+  with_tool(() => {
+    expect run_command("dodge --history --rank-irqs -t 1ms,2sd") == run_command("dodge --history")
+  })
 }
 
 fn number(column: Str) -> Int { column.parse_digits(10) else panic("a time is plain digits") }
@@ -143,29 +229,69 @@ test "a unit changes only the history's times, which still add up and never fall
   )
 }
 
-test "a unit has to be a length of time, and needs --history" with scenarios {
-  with_tool(() => {
-    input = "duration 1s\ntask a user 1s\n"
-    for unit in ["0ms", "10", "soon", "-1ms", "0.5ns", "36501d"] {
-      refused = run_command("--history --unit {unit}", input: input)
-      expect refused.exit_code == 2 and refused.stdout == "" and refused.stderr.contains("--unit")
-    }
+// ---- Mistakes in the scenario, which exit with 1 ----
 
-    for unit in ["10ms", "1ns"] {
-      refused = run_command("--unit {unit}", input: input)
-      expect refused.exit_code == 2 and refused.stdout == ""
-      expect refused.stderr.contains("--unit needs --history")
-    }
+// Checks the exit code, that there's no output, and that the message has each of these phrases.
+fn expect_refusal(outcome: CommandResult, exit_code: Int, phrases: [Str]) {
+  expect outcome.exit_code == exit_code and outcome.stdout == ""
+  for phrase in phrases { expect outcome.stderr.contains(phrase) }
+}
+
+test "a mistake in the scenario exits with 1" with scenarios {
+  with_tool(() => {
+    expect run_command("", input: "duration 1s\nirq a every 1ms")
+      == CommandResult { exit_code: 1, stderr: "cputime: line 2: an irq needs cost TIME\n" }
+    scenarios.write_file("binary", [u8(0xff)])
+    expect run_command("binary")
+      == CommandResult { exit_code: 1, stderr: "cputime: the scenario isn't UTF-8\n" }
   })
 }
 
-test "an interval or a unit that's too long is told the limit" with scenarios {
-  option = each("--interval", "--history --unit")
+test "a mistake in a pasted file has the right line, however the lines end" with scenarios {
+  pasted = "\u{feff}duration 1s\r\r\n# note\rtask a user 1ms\r\nirq a every 1ms cost 1us\n"
   with_tool(() => {
-    refused = run_command("{option} 36501d", input: "duration 1s\ntask a user 1s\n")
-    expect refused.exit_code == 2 and refused.stdout == ""
-    expect refused.stderr.contains("36500d")
+    scenarios.write_file("pasted.txt", pasted)
+    expect_refusal(run_command("pasted.txt"), 1, ["line 4"])
   })
+}
+
+test "a no-break space or a line separator in a name is refused as a space" with scenarios {
+  line = each("task a\u{a0}every\u{a0}1ms user 100us", "irq a\u{2028}b every 1ms cost 1us")
+  with_tool(() => {
+    expect_refusal(run_command("", input: "duration 1s\n{line}\n"), 1, ["line 2", "space"])
+  })
+}
+
+// ---- Mistakes on the command line, which exit with 2 ----
+
+const busy_second = "duration 1s\ntask a user 1s\n"
+
+test "a missing file is named" with scenarios {
+  with_tool(() => {
+    expect run_command("x")
+      == CommandResult { exit_code: 2, stderr: "cputime: \"x\": no such file or folder\n" }
+  })
+}
+
+test "an option with a wrong value is named" with scenarios {
+  with_tool(() => {
+    for (option, value) in [("--seed", "x"), ("--interval", "0s"), ("--threshold", "5")] {
+      expect_refusal(run_command("dodge {option} {value}"), 2, [option])
+    }
+
+    input = "duration 1500us\ntask busy user 1ms\n"
+    expect_refusal(run_command("-t 3sd,5%,2sd", input: input), 2, ["threshold"])
+  })
+}
+
+test "an interval or a unit that isn't a length of time is told the limit" with scenarios {
+  (mode, option) = each(("", "--interval"), ("--history ", "--unit"))
+  with_tool(
+    () => for time in ["0ms", "10", "soon", "-1ms", "0.5ns", "36501d"] {
+      refused = run_command("{mode}{option} {time}", input: busy_second)
+      expect_refusal(refused, 2, [option, "36500d"])
+    }
+  )
 }
 
 // The options come from the help, so one that's added later is tried too.
@@ -190,150 +316,22 @@ test "every time option takes just the times that its refusal describes" (
   )
 }
 
-test "the help says how to match /proc" with scenarios {
-  with_tool(() => {
-    help = run_command("--help").stdout
-    expect help.contains("--unit TIME") and help.contains("10ms to match /proc")
-  })
-}
-
-test "every option reaches the report" with scenarios {
+test "a unit needs --history" with scenarios {
   with_tool(
-    () => for seed in 0..100 {
-      input = model.small_scenario(seed)
-      interval = 1 + seed % 20
-      sampler = Sampler.all[seed % 2]
-      threshold = [
-        Threshold { time: seed % 3 },
-        Threshold { spreads: 100 * seed },
-        Threshold { share: 1000 * seed, time: 1, spreads: 5000 },
-      ][seed / 6 % 3]
-      ranks_irqs = seed % 5 < 2
-      expected = report.text(input, summary.of(input, seed, interval, Rule {
-        threshold,
-        sampler,
-        ranks_irqs,
-      }))
-
-      arguments = "--seed {seed} --interval {interval}ns --rank-by {sampler.name} -t {threshold}"
-        + if ranks_irqs { " --rank-irqs" } else { "" }
-      expect run_command(arguments, input: model.file_of(input))
-        == CommandResult { stdout: expected }
+    () => for unit in ["10ms", "1ns"] {
+      expect_refusal(run_command("--unit {unit}", input: busy_second), 2, [
+        "--unit needs --history",
+      ])
     }
   )
 }
 
-test "the options for the rankings leave the history alone" with scenarios {
+// ---- The help, and output that can't be written ----
+
+test "the help says how to match /proc" with scenarios {
   with_tool(() => {
-    expect run_command("dodge --history --rank-irqs -t 1ms,2sd") == run_command("dodge --history")
-  })
-}
-
-test "readings are a second apart unless an interval is given" with scenarios {
-  with_tool(() => {
-    history = run_command("--history", input: "duration 3s\ntask a user 1h").stdout
-    expect history.lines().map(line => line.cut('\t').0)
-      == ["time", "1000000000", "2000000000", "3000000000"]
-  })
-}
-
-test "splits that the interval decides stand under different headings" with scenarios {
-  input = """
-    duration 60s
-    task a every 1ms user 600us kernel 100us
-    irq x every 1m from 59s cost 300us
-    """
-
-  with_tool(() => {
-    often = run_command("", input: input).stdout
-    once = run_command("--interval 60s", input: input).stdout
-    expect often.words().list().join(" ").contains(" tick 41,300.000000 700.000000 ")
-    expect once.words().list().join(" ").contains(" tick 0.000000 42,000.000000 ")
-    expect often.contains("scaled to the exact total every 1s\n")
-    expect once.contains("scaled to the exact total every 1m\n")
-  })
-}
-
-test "a report can be made again from the interval that it names" (
-  seed: Int,
-  interval: LengthOption,
-) with scenarios {
-  input = model.file_of(model.small_scenario(seed)) + "task last user 2ns kernel 1ns\n"
-  with_tool(() => {
-    saved = run_command("--seed {seed} --interval {interval.length}ns", input: input)
-    heading = saved.stdout.lines().first_where(line => line.starts_with("User and system time"))
-      else panic("a report with a task has a split")
-    named = heading.words().last() else panic("the heading has words")
-    expect nanos.parse(named) == interval.length
-    expect run_command("--seed {seed} --interval {named}", input: input) == saved
-  })
-}
-
-test "a task that fools the load samples has its true load under them" with scenarios {
-  (task, sampled, exact) = each(
-    ("every 100ms user 99ms", "0.00 0.00 0.00", "0.99 0.99 0.97"),
-    ("every 1s from 990ms user 10ms", "1.00 1.00 0.98", "0.01 0.01 0.01"),
-  )
-
-  with_tool(() => {
-    report = run_command("", input: "duration 1h\ntask a {task}\n").stdout
-    last_two = report.lines().last_items(2)
-    expect last_two[0] == "Load averages over 1, 5 and 15 minutes: {sampled}"
-    expect last_two[1] == "Exact load averages over 1, 5 and 15 minutes: {exact}"
-  })
-}
-
-test "a nanosecond that's charged as a century" with scenarios {
-  with_tool(() => {
-    input = "duration 36500d\ntick 36500d\ntask unlucky from 3153599999999999999ns user 1ns"
-    expect run_command("", input: input).stdout.contains("+315359999999999999900.0%")
-  })
-}
-
-test "a mistake in the scenario exits with 1" with scenarios {
-  with_tool(() => {
-    expect run_command("", input: "duration 1s\nirq a every 1ms")
-      == CommandResult { exit_code: 1, stderr: "cputime: line 2: an irq needs cost TIME\n" }
-    scenarios.write_file("binary", [u8(0xff)])
-    expect run_command("binary")
-      == CommandResult { exit_code: 1, stderr: "cputime: the scenario isn't UTF-8\n" }
-  })
-}
-
-test "no-break spaces can't make a setting part of a name" with scenarios {
-  with_tool(() => {
-    refused = run_command("", input: "duration 1s\ntask a\u{a0}every\u{a0}1ms user 100us\n")
-    expect refused.exit_code == 1 and refused.stdout == ""
-    expect refused.stderr.contains("line 2") and refused.stderr.contains("space")
-  })
-}
-
-test "a line separator in a name is refused as a space" with scenarios {
-  with_tool(() => {
-    refused = run_command("", input: "duration 1s\nirq a\u{2028}b every 1ms cost 1us\n")
-    expect refused.exit_code == 1 and refused.stdout == "" and refused.stderr.contains("space")
-  })
-}
-
-test "a mistake in a pasted file has the right line, however the lines end" with scenarios {
-  pasted = "\u{feff}duration 1s\r\r\n# note\rtask a user 1ms\r\nirq a every 1ms cost 1us\n"
-  with_tool(() => {
-    scenarios.write_file("pasted.txt", pasted)
-    refused = run_command("pasted.txt")
-    expect refused.exit_code == 1 and refused.stdout == "" and refused.stderr.contains("line 4")
-  })
-}
-
-test "a missing file or a wrong option exits with 2" with scenarios {
-  with_tool(() => {
-    expect run_command("x")
-      == CommandResult { exit_code: 2, stderr: "cputime: \"x\": no such file or folder\n" }
-    expect run_command("dodge --seed x").exit_code == 2
-    expect run_command("dodge --interval 0s").exit_code == 2
-    expect run_command("dodge --threshold 5").exit_code == 2
-
-    refused = run_command("-t 3sd,5%,2sd", input: "duration 1500us\ntask busy user 1ms\n")
-    expect refused.exit_code == 2 and refused.stdout == "" and refused.stderr.contains("threshold")
+    help = run_command("--help").stdout
+    expect help.contains("--unit TIME") and help.contains("10ms to match /proc")
   })
 }
 
