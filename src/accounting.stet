@@ -45,7 +45,7 @@ pub spec fn Books.is_settled(self) -> Bool {
     and every id in 0..@readings.size { adds_up(@readings[id], exact_time(@ledger.tasks[id])) }
 }
 
-pub spec fn has_not_fallen(before: Reading, after: Reading) -> Bool {
+spec fn has_not_fallen(before: Reading, after: Reading) -> Bool {
   after.tick.user >= before.tick.user
     and after.tick.system >= before.tick.system
     and after.random.user >= before.random.user
@@ -173,6 +173,7 @@ inline fn Books.charge(edit self, span: Span, end: Nanos) {
   @load.advance(end, span.runnable)
 }
 
+// Brings the adjusted times up to date, and passes on those of each task that has run.
 pub fn Books.take_reading<E>(edit self, on_reading: fn(Snapshot) fails E) {
   claim @is_settled() and @ledger == old @ledger and @load == old @load
   claim if succeeds { @unread.is_empty() }
